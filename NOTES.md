@@ -1,0 +1,18 @@
+# Notes
+
+## Open questions about the spec
+- **What becomes of an event that arrives after its gap was given up on?** Applying it could break
+  its key's order. It's reported as late and left out of the live views, and a rebuild picks it up.
+- **What if an event has a wrong number, far ahead of the log?** It can't be told from a long gap.
+  So once the wait is over, every number below it is given up on and reported, and the real events
+  that follow are all late. Only the store's own numbers should be passed in.
+- **Who keeps the log and the views?** The caller's store keeps the log, and the views are in
+  memory. Nothing is saved, so after a restart the caller feeds the log in again from its start.
+
+## Rules that must always hold
+1. A model never applies an event twice, however often it's delivered.
+2. A model applies each key's events in the order of their numbers.
+3. A gap is given up on only after the full wait, and every such gap is reported by number.
+4. An event that fails holds up its own key and no other, and none of that key's events is lost.
+5. A write is called visible only if the model has applied it, and from then on it stays visible.
+6. A rebuilt model takes over only when it has applied everything that the old one has.
