@@ -1,0 +1,26 @@
+// What a feed hands to its models: a stretch of the log, in order.
+
+// An event's place in the log. The first event is number 1.
+pub type Number = Int where it >= 1
+
+// How far into the log something has got: the last number that it has dealt with, or 0 at first.
+pub type Position = Int where it >= 0
+
+pub data Numbered<Event: Owned> { number: Number, event: Event }
+
+// The events that follow the position `after`, in order of number.
+pub type Batch<Event: Owned> {
+  pub readonly after: Position,
+  pub readonly events: List<Numbered<Event>>,
+}
+
+pub fn Batch.new(after: Position) -> Batch<Event> { Batch { after, events: [] } }
+
+// Returns the position at which this batch ends.
+pub fn Batch.end(self) -> Position { @events.last()?.number else @after }
+
+pub fn Batch.push(edit self, take numbered: Numbered<Event>) {
+  require numbered.number > @end()
+
+  @events.push(numbered)
+}
