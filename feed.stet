@@ -1,28 +1,98 @@
-// Puts the events of one log in order, for any number of models.
+// Puts the events of one log in order, for any number of models, and decides when to give up on a
+// gap. Deciding that once, here, means that all the models agree on what the log holds.
 import sorted { SortedMap }
 import ./batch { Batch, Number, Numbered, Position }
+import ./gaps { Gap, Gaps }
 
 pub type Feed<Event: Owned + Copy> {
-  // Every number up to this one has been released.
+  // How long a gap is waited on, from when the first event beyond it arrives.
+  pub readonly patience: Duration,
+  // Every number up to this one has been released or given up on.
   pub readonly position: Position = 0,
+  // The highest number that has arrived.
+  pub readonly highest: Position = 0,
   // The events that came ahead of their turn.
   waiting: SortedMap<Int, Event> = SortedMap.new(),
+  // Each rise of `highest` that's still ahead of `position`, oldest first.
+  sightings: Deque<Sighting> = Deque(),
+  given_up: Gaps = Gaps.new(),
 }
 
-pub fn Feed.new() -> Feed<Event> { Feed {} }
+// Every gap below `highest` has been known of since the time `at`, or longer.
+data Sighting { highest: Position, at: MonotonicTime }
+
+pub data Received<Event: Owned> {
+  // The events whose turn has come. Apply this to each model.
+  batch: Batch<Event>,
+  // The gaps that this call gave up on, in order.
+  gaps: List<Gap>,
+  // The events that came after their gap was given up on, and so weren't released.
+  late: List<Number>,
+}
+
+pub fn Feed.new(patience: Duration) -> Feed<Event> { Feed { patience } }
 
 // Takes events in any order, and releases those whose turn has come. A repeated number is ignored.
-pub fn Feed.receive(edit self, events: [Numbered<Event>]) -> Batch<Event> {
+// Gaps are only given up on here, so call it from time to time even if there are no events.
+pub fn Feed.receive(edit self, events: [Numbered<Event>], now: MonotonicTime) -> Received<Event> {
+  late = events.map(each => each.number).filter(number => @given_up.has(number))
+
+  // The new events go in first, so that a gap which they fill isn't given up on.
+  @hold(events, now)
+  overdue = @overdue_below(now)
+
+  var batch = Batch<Event>.new(@position), gaps = List<Gap>()
+  while @waiting.first()?.key is some(number) {
+    if Gap.between(@position, number) is some(gap) {
+      if number > overdue { break }
+      @given_up.push(gap)
+      gaps.push(gap)
+    }
+
+    entry = @waiting.pop_first() else panic("the first entry was just seen")
+    batch.push(Numbered { number, event: entry.value })
+    @position = number
+  }
+
+  while @sightings.first() is some(oldest) and oldest.highest <= @position {
+    @sightings.pop_front()
+  }
+
+  Received { batch, gaps, late }
+}
+
+// Returns the gaps that are still being waited on, in order.
+pub fn Feed.open_gaps(self) -> List<Gap> {
+  var gaps = List<Gap>(), previous = @position
+  for (number, _) in @waiting.pairs() {
+    if Gap.between(previous, number) is some(gap) { gaps.push(gap) }
+    previous = number
+  }
+
+  gaps
+}
+
+// Returns every gap that has been given up on so far, in order.
+pub fn Feed.gaps_given_up(self) -> [Gap] { @given_up.list }
+
+fn Feed.hold(edit self, events: [Numbered<Event>], now: MonotonicTime) {
+  var highest = @highest
   for Numbered { number, event } in events {
     if number > @position and not @waiting.has(number) { _ = @waiting.put(number, event) }
+    highest = max(highest, number)
   }
 
-  var batch = Batch<Event>.new(@position)
-  while @waiting.first() is some(next) and next.key - 1 == @position {
-    entry = @waiting.pop_first() else panic("the first entry was just seen")
-    @position = entry.key
-    batch.push(Numbered { number: entry.key, event: entry.value })
+  if highest > @highest { @sightings.push_back(Sighting { highest, at: now }) }
+  @highest = highest
+}
+
+// Returns the number below which every gap has had its full wait.
+fn Feed.overdue_below(self, now: MonotonicTime) -> Position {
+  var overdue = 0
+  for sighting in @sightings {
+    if now - sighting.at < @patience { break }
+    overdue = sighting.highest
   }
 
-  batch
+  overdue
 }

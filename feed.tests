@@ -1,24 +1,72 @@
-fn events(numbers: [Number]) -> List<Numbered<Text>> {
-  numbers.map(number => Numbered { number, event: "event {number}" })
-}
+import ./helpers { at, events }
 
 test "events that come in order are released at once" {
-  var feed = Feed<Text>.new()
-  expect feed.receive(events([1, 2])).events == events([1, 2])
-  batch = feed.receive(events([3]))
+  var feed = Feed<Text>.new(5s)
+  expect feed.receive(events([1, 2]), at(0s)).batch.events == events([1, 2])
+  batch = feed.receive(events([3]), at(0s)).batch
   expect batch.after == 2 and batch.end() == 3 and feed.position == 3
+  expect feed.sightings.is_empty()
 }
 
 test "events wait behind a gap until it fills" {
-  var feed = Feed<Text>.new()
-  expect feed.receive(events([4, 1, 3])).events == events([1])
-  expect feed.receive(events([2])).events == events([2, 3, 4])
+  var feed = Feed<Text>.new(5s)
+  expect feed.receive(events([4, 1, 3]), at(0s)).batch.events == events([1])
+  expect feed.open_gaps() == [Gap { first: 2, last: 2 }] and feed.highest == 4
+  expect feed.receive(events([2]), at(1s)).batch.events == events([2, 3, 4])
+  expect feed.open_gaps() == [] and feed.gaps_given_up() == []
 }
 
 test "the first event to come with a number is the one that's released" {
-  var feed = Feed<Text>.new()
-  _ = feed.receive(events([2]))
+  var feed = Feed<Text>.new(5s)
+  _ = feed.receive(events([2]), at(0s))
   repeat = Numbered<Text> { number: 2, event: "another" }
-  expect feed.receive([repeat] + events([1, 1])).events == events([1, 2])
-  expect feed.receive(events([1, 2])).events == []
+  expect feed.receive([repeat] + events([1, 1]), at(0s)).batch.events == events([1, 2])
+  again = feed.receive(events([1, 2]), at(0s))
+  expect again.batch.events == [] and again.late == []
+}
+
+test "a gap is given up on when its wait is over, and reported once" {
+  var feed = Feed<Text>.new(5s)
+  _ = feed.receive(events([1, 4]), at(0s))
+  expect feed.receive([], at(4999ms)).gaps == []
+  received = feed.receive([], at(5s))
+  expect received.gaps == [Gap { first: 2, last: 3 }] and received.batch.events == events([4])
+  expect feed.receive([], at(1h)).gaps == [] and feed.gaps_given_up() == received.gaps
+}
+
+test "each gap's wait starts when an event beyond it first arrives" {
+  var feed = Feed<Text>.new(5s)
+  _ = feed.receive(events([4]), at(10s))
+  _ = feed.receive(events([2, 4, 6]), at(13s))
+  expect feed.receive([], at(15s)).gaps == [Gap { first: 1, last: 1 }, Gap { first: 3, last: 3 }]
+  expect feed.receive([], at(17s)).gaps == []
+  expect feed.receive([], at(18s)).gaps == [Gap { first: 5, last: 5 }]
+}
+
+test "an event that comes with the call that would give up on it is in time" {
+  var feed = Feed<Text>.new(5s)
+  _ = feed.receive(events([2]), at(0s))
+  received = feed.receive(events([1]), at(1h))
+  expect received.gaps == [] and received.batch.events == events([1, 2])
+}
+
+test "an event that comes after its gap was given up on is reported, and not released" {
+  var feed = Feed<Text>.new(0s)
+  _ = feed.receive(events([1, 4]), at(0s))
+  received = feed.receive(events([1, 3, 5]), at(0s))
+  expect received.late == [3] and received.batch.events == events([5])
+}
+
+test "a time that goes backward cuts no wait short" {
+  var feed = Feed<Text>.new(5s)
+  _ = feed.receive(events([2]), at(10s))
+  _ = feed.receive(events([4]), at(0s))
+  expect feed.receive([], at(14s)).gaps == []
+}
+
+test "the largest number leaves one gap, and no overflow" {
+  var feed = Feed<Text>.new(0s)
+  largest = Int.max_value()
+  expect feed.receive(events([largest]), at(0s)).gaps == [Gap { first: 1, last: largest - 1 }]
+  expect feed.receive(events([7, largest]), at(0s)).late == [7]
 }

@@ -4,9 +4,12 @@ pub module
 
 import ./batch
 import ./feed
+import ./gaps
 
 pub type Number = batch.Number
 pub type Position = batch.Position
 pub type Numbered<Event: Owned> = batch.Numbered<Event>
 pub type Batch<Event: Owned> = batch.Batch<Event>
 pub type Feed<Event: Owned + Copy> = feed.Feed<Event>
+pub type Received<Event: Owned> = feed.Received<Event>
+pub type Gap = gaps.Gap

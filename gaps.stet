@@ -1,0 +1,35 @@
+// Runs of numbers for which no event came. A run of any length takes the same memory.
+import ./batch { Number, Position }
+
+// The numbers from `first` to `last`, both included.
+pub data Gap { first: Number, last: Number } where first <= last
+
+pub Gap is Shown {
+  fn text(self) -> Text {
+    if @first == @last { "{@first}" } else { "{@first} to {@last}" }
+  }
+}
+
+// Returns the numbers that are left out by going straight from `position` to `next`, if any are.
+pub fn Gap.between(position: Position, next: Number) -> Gap? {
+  if next - 1 > position { Gap { first: position + 1, last: next - 1 } } else { none }
+}
+
+// Gaps in ascending order, none of which overlap.
+pub type Gaps { pub readonly list: List<Gap> }
+
+pub fn Gaps.new() -> Gaps { Gaps { list: [] } }
+
+pub fn Gaps.push(edit self, gap: Gap) {
+  require (@list.last()?.last else 0) < gap.first
+
+  @list.push(gap)
+}
+
+// Returns the gap that this number is in.
+pub fn Gaps.around(self, number: Int) -> Gap? {
+  gap = try @list.get(@list.partition_point(each => each.last < number))
+  if gap.first <= number { gap } else { none }
+}
+
+pub fn Gaps.has(self, number: Int) -> Bool { @around(number) is not none }

@@ -1,0 +1,15 @@
+test Gap.between {
+  0, 1 => none
+  0, 2 => Gap { first: 1, last: 1 }
+  4, 9 => Gap { first: 5, last: 8 }
+  4, 4 => none
+}
+
+test "a gap has both of its ends, and nothing beyond them" {
+  var gaps = Gaps.new()
+  expect not gaps.has(1)
+  gaps.push(Gap { first: 2, last: 2 })
+  gaps.push(Gap { first: 5, last: 7 })
+  expect [1, 2, 3, 4, 5, 6, 7, 8].filter(number => gaps.has(number)) == [2, 5, 6, 7]
+  expect gaps.list.map(gap => "{gap}") == ["2", "5 to 7"]
+}
