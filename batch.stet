@@ -14,12 +14,12 @@ pub type Batch<Event: Owned> {
   pub readonly events: List<Numbered<Event>>,
 }
 
-pub fn Batch.new(after: Position) -> Batch<Event> { Batch { after, events: [] } }
+internal fn Batch.new(after: Position) -> Batch<Event> { Batch { after, events: [] } }
 
 // Returns the position at which this batch ends.
 pub fn Batch.end(self) -> Position { @events.last()?.number else @after }
 
-pub fn Batch.push(edit self, take numbered: Numbered<Event>) {
+internal fn Batch.push(edit self, take numbered: Numbered<Event>) {
   require numbered.number > @end()
 
   @events.push(numbered)

@@ -5,6 +5,8 @@ pub module
 import ./batch
 import ./feed
 import ./gaps
+import ./model
+import ./view
 
 pub type Number = batch.Number
 pub type Position = batch.Position
@@ -13,3 +15,12 @@ pub type Batch<Event: Owned> = batch.Batch<Event>
 pub type Feed<Event: Owned + Copy> = feed.Feed<Event>
 pub type Received<Event: Owned> = feed.Received<Event>
 pub type Gap = gaps.Gap
+
+pub type Model<Event: Owned + Copy, K: Key + Owned + Copy, Row: Owned + Copy> =
+  model.Model<Event, K, Row>
+
+pub type View<Event: Owned + Copy, K: Key + Owned + Copy, Row: Owned + Copy> =
+  view.View<Event, K, Row>
+
+pub type Visibility = view.Visibility
+pub type Behind = model.Behind
