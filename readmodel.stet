@@ -6,6 +6,7 @@ import ./batch
 import ./feed
 import ./gaps
 import ./model
+import ./rows
 import ./view
 
 pub type Number = batch.Number
@@ -24,3 +25,5 @@ pub type View<Event: Owned + Copy, K: Key + Owned + Copy, Row: Owned + Copy> =
 
 pub type Visibility = view.Visibility
 pub type Behind = model.Behind
+pub type Rejected = rows.Rejected
+pub type Parked<K> = view.Parked<K>

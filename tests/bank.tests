@@ -1,5 +1,5 @@
 // A small bank, whose log the other tests in this folder use.
-import readmodel { Batch, Feed, Model, Number, Numbered }
+import readmodel { Batch, Feed, Model, Number, Numbered, Rejected }
 
 pub type Event = pay(Text, Int) | close(Text) | audit
 pub type Balances = Model<Event, Text, Int>
@@ -14,6 +14,13 @@ pub fn account_of(event: Event) -> Text? {
 pub fn add_up(balance: Int?, event: Event) -> Int? {
   :pay(_, amount) = event else return none
   (balance else 0) + amount
+}
+
+// Does what add_up does, but rejects a payment that takes a balance more than `overdraft` below 0.
+pub fn add_up_within(balance: Int?, event: Event, overdraft: Int) -> Int? {
+  total = try add_up(balance, event)
+  if total < -overdraft { fail Rejected { reason: "overdrawn by {-total}" } }
+  total
 }
 
 pub fn pay(number: Number, account: Str, amount: Int) -> Numbered<Event> {

@@ -13,8 +13,8 @@ test "one feed serves models with different keys and rows" {
   var feed = hasty_feed()
   var balances = Balances.new(account_of, add_up), payers = Model.new(amount_of, list_accounts)
   batch = release(edit feed, [pay(2, "bo", 5), pay(1, "ann", 5), pay(3, "ann", 2)])
-  balances.apply(batch)
-  payers.apply(batch)
+  _ = balances.apply(batch)
+  _ = payers.apply(batch)
   expect balances.get("ann") == 7 and balances.get("bo") == 5 and balances.get("cy") is none
   expect payers.get(5) == ["ann", "bo"] and payers.get(2) == ["ann"]
 }
@@ -22,25 +22,25 @@ test "one feed serves models with different keys and rows" {
 test "a batch that's applied again changes nothing" {
   var feed = hasty_feed(), balances = Balances.new(account_of, add_up)
   batch = release(edit feed, [pay(1, "ann", 5)])
-  balances.apply(batch)
-  balances.apply(batch)
+  _ = balances.apply(batch)
+  _ = balances.apply(batch)
   expect balances.get("ann") == 5
 }
 
 test "a fold that returns none removes the row" {
   var feed = hasty_feed(), balances = Balances.new(account_of, add_up)
-  balances.apply(release(edit feed, [
+  _ = balances.apply(release(edit feed, [
     pay(1, "ann", 5),
     Numbered { number: 2, event: :close("ann") },
   ]))
-  expect balances.live.rows.is_empty()
+  expect balances.live.rows().is_empty()
 }
 
 test "a write is pending until its batch is applied, and one in a gap is skipped" {
   var feed = hasty_feed(), balances = Balances.new(account_of, add_up)
   batch = release(edit feed, [pay(1, "ann", 5), Numbered { number: 3, event: :audit }])
   expect not balances.is_visible(1)
-  balances.apply(batch)
+  _ = balances.apply(batch)
   expect balances.is_visible(1) and balances.is_visible(3)
   expect balances.visibility(2) == :skipped and balances.visibility(4) == :pending
 }
@@ -50,7 +50,7 @@ test "a model that missed a batch refuses the next one" {
   first = release(edit feed, [pay(1, "ann", 5)])
   second = release(edit feed, [pay(2, "ann", 1)])
   expect balances.apply(second) fails Behind { position: 0 }
-  balances.apply(first)
-  balances.apply(second)
+  _ = balances.apply(first)
+  _ = balances.apply(second)
   expect balances.get("ann") == 6
 }
