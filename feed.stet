@@ -30,6 +30,13 @@ pub data Received<Event: Owned> {
   late: List<Number>,
 }
 
+// A replay lacked this event, which the feed had released.
+pub data Missing { number: Number }
+
+pub Missing is Shown {
+  fn text(self) -> Text { "event {@number} is missing from the replay" }
+}
+
 pub fn Feed.new(patience: Duration) -> Feed<Event> { Feed { patience } }
 
 // Takes events in any order, and releases those whose turn has come. A repeated number is ignored.
@@ -59,6 +66,26 @@ pub fn Feed.receive(edit self, events: [Numbered<Event>], now: MonotonicTime) ->
   }
 
   Received { batch, gaps, late }
+}
+
+// Makes a batch for a model that's behind, from a page of the events that follow `after` in the
+// caller's store. It includes any that came late, and leaves out those that the feed hasn't
+// reached. It fails if the page skips an event that was released, which the model would then lack
+// for good.
+pub fn Feed.replay(self, after: Position, events: [Numbered<Event>]) -> Batch<Event> fails Missing {
+  var batch = Batch<Event>.new(after)
+  if after >= @position { return batch }
+
+  for numbered in take events.sorted_by(each => each.number) {
+    if not (batch.end() < numbered.number <= @position) { continue }
+    expected = @first_released_after(batch.end())
+    if numbered.number > expected { fail Missing { number: expected } }
+    batch.push(numbered)
+  }
+
+  // An empty batch would have the caller ask for the same page forever.
+  if batch.events.is_empty() { fail Missing { number: @first_released_after(after) } }
+  batch
 }
 
 // Returns the gaps that are still being waited on, in order.
@@ -95,4 +122,11 @@ fn Feed.overdue_below(self, now: MonotonicTime) -> Position {
   }
 
   overdue
+}
+
+fn Feed.first_released_after(self, position: Position) -> Number {
+  require position < @position
+
+  // A gap is only ever given up on to release the event that follows it.
+  (@given_up.around(position + 1)?.last else position) + 1
 }

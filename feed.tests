@@ -70,3 +70,29 @@ test "the largest number leaves one gap, and no overflow" {
   expect feed.receive(events([largest]), at(0s)).gaps == [Gap { first: 1, last: largest - 1 }]
   expect feed.receive(events([7, largest]), at(0s)).late == [7]
 }
+
+// This has released 1, 2, 5 and 6, and given up on 3 and 4.
+fn feed_with_gap() -> Feed<Text> {
+  var feed = Feed<Text>.new(0s)
+  _ = feed.receive(events([1, 2, 5, 6]), at(0s))
+  feed
+}
+
+test "a replay is put in order, and keeps to what's between its start and the feed's position" {
+  batch = feed_with_gap().replay(1, events([7, 6, 2, 5, 1, 2]))
+  expect batch.after == 1 and batch.events == events([2, 5, 6])
+  expect feed_with_gap().replay(6, events([7])).events == []
+}
+
+test "a replay includes an event that came late" {
+  expect feed_with_gap().replay(0, events([1, 2, 3])).events == events([1, 2, 3])
+  expect feed_with_gap().replay(3, events([5])).events == events([5])
+}
+
+test "a replay that lacks a released event is refused" {
+  feed = feed_with_gap()
+  expect feed.replay(0, events([2, 5])) fails Missing { number: 1 }
+  expect feed.replay(0, events([1, 2, 6])) fails Missing { number: 5 }
+  expect feed.replay(2, []) fails Missing { number: 5 }
+  expect feed.replay(5, events([7])) fails Missing { number: 6 }
+}

@@ -15,6 +15,7 @@ pub type Numbered<Event: Owned> = batch.Numbered<Event>
 pub type Batch<Event: Owned> = batch.Batch<Event>
 pub type Feed<Event: Owned + Copy> = feed.Feed<Event>
 pub type Received<Event: Owned> = feed.Received<Event>
+pub type Missing = feed.Missing
 pub type Gap = gaps.Gap
 
 pub type Model<Event: Owned + Copy, K: Key + Owned + Copy, Row: Owned + Copy> =

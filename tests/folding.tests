@@ -54,3 +54,12 @@ test "a model that missed a batch refuses the next one" {
   _ = balances.apply(second)
   expect balances.get("ann") == 6
 }
+
+test "a model that's added later catches up from a replay, and then takes new batches" {
+  var feed = hasty_feed(), balances = Balances.new(account_of, add_up)
+  log = [pay(1, "ann", 5), pay(3, "ann", 1)]
+  _ = release(edit feed, log)
+  _ = balances.apply(feed.replay(0, log))
+  _ = balances.apply(release(edit feed, [pay(4, "ann", 1)]))
+  expect balances.get("ann") == 7 and balances.visibility(2) == :skipped
+}
