@@ -15,13 +15,13 @@ pub fn Gap.between(position: Position, next: Number) -> Gap? {
   if next - 1 > position { Gap { first: position + 1, last: next - 1 } } else { none }
 }
 
-// Gaps in ascending order, none of which overlap.
+// Gaps in ascending order, with at least one number between each and the next.
 pub type Gaps { pub readonly list: List<Gap> }
 
 pub fn Gaps.new() -> Gaps { Gaps { list: [] } }
 
 pub fn Gaps.push(edit self, gap: Gap) {
-  require (@list.last()?.last else 0) < gap.first
+  require @list.is_empty() or @list[@list.size - 1].last < gap.first - 1
 
   @list.push(gap)
 }
@@ -33,3 +33,13 @@ pub fn Gaps.around(self, number: Int) -> Gap? {
 }
 
 pub fn Gaps.has(self, number: Int) -> Bool { @around(number) is not none }
+
+// Returns the lowest number that's in these gaps and not in the others.
+pub fn Gaps.first_outside(self, others: Gaps) -> Number? {
+  for gap in @list {
+    other = others.around(gap.first) else return gap.first
+    if other.last < gap.last { return other.last + 1 }
+  }
+
+  none
+}

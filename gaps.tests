@@ -13,3 +13,14 @@ test "a gap has both of its ends, and nothing beyond them" {
   expect [1, 2, 3, 4, 5, 6, 7, 8].filter(number => gaps.has(number)) == [2, 5, 6, 7]
   expect gaps.list.map(gap => "{gap}") == ["2", "5 to 7"]
 }
+
+fn only(first: Number, last: Number) -> Gaps { Gaps { list: [Gap { first, last }] } }
+
+test Gaps.first_outside {
+  only(3, 5), only(3, 5) => none
+  only(4, 4), only(3, 5) => none
+  only(2, 5), only(3, 5) => 2
+  only(3, 9), only(3, 5) => 6
+  only(3, 5), Gaps.new() => 3
+  Gaps.new(), only(3, 5) => none
+}

@@ -1,11 +1,23 @@
-// A read model, which is what the package's users hold and read.
+// A read model: the version that readers see, and perhaps another that's being rebuilt beside it.
 import ./batch { Batch, Number, Position }
 import ./rows { Fold }
-import ./view { KeyOf, Parked, View, Visibility }
+import ./view { KeyOf, Parked, Version, View, Visibility }
 
 pub type Model<Event: Owned + Copy, K: Key + Owned + Copy, Row: Owned + Copy> {
   // The version that readers see.
   pub readonly live: View<Event, K, Row>,
+  // The version that's being rebuilt.
+  pub readonly next: View<Event, K, Row>? = none,
+  // If the rebuild has caught up but can't take over, the first event that's in its way.
+  pub readonly blocker: Number? = none,
+  newest_version: Version = 1,
+}
+
+pub data Report<K> {
+  // The keys that this call parked, or retried and had to leave parked.
+  parked: List<Parked<K>>,
+  // Whether the rebuilt version replaced the live one in this call.
+  took_over: Bool,
 }
 
 // The model missed a batch, and needs the events after `position` first.
@@ -15,11 +27,17 @@ pub Behind is Shown {
   fn text(self) -> Text { "the model needs the events after number {@position} first" }
 }
 
+pub data NoSuchVersion { version: Version }
+
+pub NoSuchVersion is Shown {
+  fn text(self) -> Text { "version {@version} is neither live nor being rebuilt" }
+}
+
 pub fn Model.new(
   take key_of: KeyOf<Event, K>,
   take fold: Fold<Event, Row>,
 ) -> Model<Event, K, Row> {
-  Model { live: View.new(key_of, fold) }
+  Model { live: View.new(1, key_of, fold) }
 }
 
 pub fn Model.get(self, key: read K) -> read Row? { @live.rows().get(key) }
@@ -29,16 +47,62 @@ pub fn Model.visibility(self, number: Number) -> Visibility { @live.visibility(n
 
 pub fn Model.is_visible(self, number: Number) -> Bool { @visibility(number) == :visible }
 
-// Folds in those of the batch's events that are new to this model, and returns the keys that it
-// parked. A failure changes nothing.
-pub fn Model.apply(edit self, batch: Batch<Event>) -> List<Parked<K>> fails Behind {
+// Returns the position to replay from, which is the rebuild's if there is one.
+pub fn Model.replay_position(self) -> Position { @next?.position else @live.position }
+
+// Folds in those of the batch's events that are new to each version. A rebuild passes over a batch
+// that it hasn't reached, and gets those events from a replay. A failure changes nothing.
+pub fn Model.apply(edit self, batch: Batch<Event>) -> Report<K> fails Behind {
   if not @live.can_take(batch) { fail Behind { position: @live.position } }
-  @live.advance(batch)
+
+  var parked = @live.advance(batch)
+  if edit @next is some(next) and next.can_take(batch) { parked.append(next.advance(batch)) }
+
+  // No batch can clear a blocker, so there's no need to search again while there is one.
+  Report { parked, took_over: @blocker is none and @take_over_if_ready() }
 }
 
-// Gives the live version a mended fold from now on, and tries each parked key's events again.
-// Events that were already applied aren't folded again. Returns the keys that are still parked.
-pub fn Model.retry(edit self, take fold: Fold<Event, Row>) -> List<Parked<K>> {
-  @live.retry(fold)
-  @live.parked()
+// Gives one version a mended fold from now on, and tries its parked events again. Events that were
+// already applied aren't folded again. The version has to be named, so that a fold that was meant
+// for an old one can't end up in the one that replaced it.
+pub fn Model.retry(edit self, version: Version, take fold: Fold<Event, Row>) -> Report<K>
+    fails NoSuchVersion {
+  var parked = List<Parked<K>>()
+  if version == @live.version {
+    parked = @live.retry(fold)
+  } else if edit @next is some(next) and version == next.version {
+    parked = next.retry(fold)
+  } else {
+    fail NoSuchVersion { version }
+  }
+
+  Report { parked, took_over: @take_over_if_ready() }
+}
+
+// Starts a new version from the beginning of the log, in place of any rebuild that's under way.
+pub fn Model.rebuild(
+  edit self,
+  take key_of: KeyOf<Event, K>,
+  take fold: Fold<Event, Row>,
+) -> ignorable Version {
+  @newest_version += 1
+  @next = View.new(@newest_version, key_of, fold)
+  @blocker = none
+  @newest_version
+}
+
+pub fn Model.cancel_rebuild(edit self) {
+  @next = none
+  @blocker = none
+}
+
+fn Model.take_over_if_ready(edit self) -> Bool {
+  next = @next else return false
+  if next.position != @live.position { return false }
+
+  @blocker = next.first_setback(@live)
+  if @blocker is not none { return false }
+
+  @live = @next.take() else panic("the rebuild was just seen")
+  true
 }

@@ -25,6 +25,9 @@ pub type View<Event: Owned + Copy, K: Key + Owned + Copy, Row: Owned + Copy> =
   view.View<Event, K, Row>
 
 pub type Visibility = view.Visibility
+pub type Version = view.Version
+pub type Report<K> = model.Report<K>
+pub type NoSuchVersion = model.NoSuchVersion
 pub type Behind = model.Behind
 pub type Rejected = rows.Rejected
 pub type Parked<K> = view.Parked<K>

@@ -6,6 +6,9 @@ import ./rows { Fold, Rejected, Rows }
 // Returns the key of the row that an event belongs to, or none if the model has no use for it.
 pub type KeyOf<Event, K> = fn(Event) -> K?
 
+// A model starts with version 1, and each rebuild gets the next number.
+pub type Version = Int where it >= 1
+
 pub type Visibility =
   // The event has been applied, or the model has no use for it.
   | visible
@@ -17,27 +20,29 @@ pub type Visibility =
   | skipped
 
 // A key that has been set aside, with the number of the event that failed and the fold's reason.
-pub data Parked<K> { key: K, number: Number, reason: Text }
+pub data Parked<K> { version: Version, key: K, number: Number, reason: Text }
 
 // A parked key's events, in order, starting with the one that failed.
 type Backlog<Event: Owned> { reason: Text, events: Deque<Numbered<Event>> }
 
 pub type View<Event: Owned + Copy, K: Key + Owned + Copy, Row: Owned + Copy> {
+  pub readonly version: Version,
   // Every number up to this one is visible, parked or skipped.
   pub readonly position: Position = 0,
   key_of: KeyOf<Event, K>,
   folded: Rows<Event, K, Row>,
   backlogs: Map<K, Backlog<Event>> = Map(),
   // The number of every event in the backlogs, so that a reader needn't search them.
-  held: Set<Int> = Set(),
+  held: Set<Number> = Set(),
   skipped: Gaps = Gaps.new(),
 }
 
 internal fn View.new(
+  version: Version,
   take key_of: KeyOf<Event, K>,
   take fold: Fold<Event, Row>,
 ) -> View<Event, K, Row> {
-  View { key_of, folded: Rows.new(fold) }
+  View { version, key_of, folded: Rows.new(fold) }
 }
 
 pub fn View.rows(self) -> read Map<K, Row> { @folded.by_key }
@@ -53,11 +58,21 @@ pub fn View.is_parked(self, key: read K) -> Bool { @backlogs.has(key) }
 // Returns the keys that are parked, starting with the one whose failed event is the oldest.
 pub fn View.parked(self) -> List<Parked<K>> {
   var parked = @backlogs.map((key, backlog) => {
-    Parked { key, number: backlog.events[0].number, reason: backlog.reason }
+    Parked { version: @version, key, number: backlog.events[0].number, reason: backlog.reason }
   })
 
   parked.sort_by(each => each.number)
   parked
+}
+
+// Returns the first event that would be set back if this view replaced `live`: one that's visible
+// there and parked here, or one that arrived there and was skipped here.
+internal fn View.first_setback(self, live: View<Event, K, Row>) -> Number? {
+  require @position == live.position
+
+  var setbacks = @held.keys().filter(number => live.visibility(number) == :visible)
+  if @skipped.first_outside(live.skipped) is some(number) { setbacks.push(number) }
+  setbacks.min()
 }
 
 // A batch that starts further on would make the events in between look like a gap.
@@ -93,18 +108,21 @@ fn View.take_next(edit self, numbered: Numbered<Event>) -> Parked<K>? {
   @folded.apply(key, numbered) catch Rejected { reason } {
     @backlogs[key] = Backlog { reason, events: Deque.of([numbered]) }
     @held.add(numbered.number)
-    return Parked { key, number: numbered.number, reason }
+    return Parked { version: @version, key, number: numbered.number, reason }
   }
 
   none
 }
 
-// Carries on with another fold, which first gets each parked key's events.
-internal fn View.retry(edit self, take fold: Fold<Event, Row>) {
+// Carries on with another fold, which first gets each parked key's events. Returns the keys that
+// are still parked.
+internal fn View.retry(edit self, take fold: Fold<Event, Row>) -> List<Parked<K>> {
   @folded.replace_fold(fold)
   for key in @backlogs.keys() {
     while @retry_oldest(key) {}
   }
+
+  @parked()
 }
 
 // Tries the event that a key is parked on. Returns false if it fails, or the key isn't parked.

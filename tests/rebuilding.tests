@@ -1,0 +1,76 @@
+import readmodel { Feed, NoSuchVersion, Numbered, Parked }
+import ./bank { Balances, Event, account_of, add_up, add_up_within, hasty_feed, pay, release }
+
+fn add_up_cents(cents: Int?, event: Event) -> Int? {
+  :pay(_, amount) = event else return none
+  (cents else 0) + 100 * amount
+}
+
+fn live_on(edit feed: Feed<Event>, log: [Numbered<Event>]) -> Balances {
+  var balances = Balances.new(account_of, add_up)
+  _ = balances.apply(release(edit feed, log))
+  balances
+}
+
+test "readers see the old version until the rebuild has caught up" {
+  log = [pay(1, "ann", 1), pay(2, "ann", 2), pay(3, "ann", 4)]
+  var feed = hasty_feed(), balances = live_on(edit feed, log[..2])
+  expect balances.rebuild(account_of, add_up_cents) == 2
+
+  expect not balances.apply(feed.replay(0, log[..1])).took_over
+  expect not balances.apply(release(edit feed, log[2..])).took_over
+  expect not balances.apply(feed.replay(1, log[1..2])).took_over
+  expect balances.get("ann") == 7 and balances.replay_position() == 2
+
+  expect balances.apply(feed.replay(2, log[2..])).took_over
+  expect balances.get("ann") == 700 and balances.live.version == 2 and balances.next is none
+}
+
+test "a rebuild that parks an event which the old version applied waits for a retry" {
+  log = [pay(1, "bo", 1), pay(2, "ann", -1)]
+  var feed = hasty_feed(), balances = live_on(edit feed, log)
+  balances.rebuild(account_of, add_up_within(_, _, 0))
+  report = balances.apply(feed.replay(0, log))
+  expect report.parked == [Parked { version: 2, key: "ann", number: 2, reason: "overdrawn by 1" }]
+  expect not report.took_over and balances.blocker == 2
+
+  expect not balances.apply(release(edit feed, [pay(3, "ann", 5)])).took_over
+  expect balances.retry(2, add_up).took_over
+  expect balances.get("ann") == 4 and balances.blocker is none
+}
+
+test "an event that's parked in both versions doesn't stop a takeover" {
+  log = [pay(1, "ann", -1), pay(2, "bo", 1)]
+  var feed = hasty_feed(), balances = Balances.new(account_of, add_up_within(_, _, 0))
+  _ = balances.apply(release(edit feed, log))
+  balances.rebuild(account_of, add_up_within(_, _, 0))
+  expect balances.apply(feed.replay(0, log)).took_over
+  expect balances.visibility(1) == :parked
+}
+
+test "a rebuild picks up a late event, and a later one can't drop it again" {
+  log = [pay(1, "ann", 1), pay(2, "ann", 2), pay(3, "ann", 4)]
+  without_late = [log[0], log[2]]
+  var feed = hasty_feed(), balances = live_on(edit feed, without_late)
+  balances.rebuild(account_of, add_up)
+  expect balances.apply(feed.replay(0, log)).took_over
+  expect balances.get("ann") == 7 and balances.is_visible(2)
+
+  balances.rebuild(account_of, add_up)
+  expect not balances.apply(feed.replay(0, without_late)).took_over and balances.blocker == 2
+
+  balances.rebuild(account_of, add_up)
+  expect balances.apply(feed.replay(0, log)).took_over and balances.live.version == 4
+}
+
+test "a fold for a version that was replaced or canceled is refused" {
+  log = [pay(1, "ann", 1)]
+  var feed = hasty_feed(), balances = live_on(edit feed, log)
+  balances.rebuild(account_of, add_up)
+  balances.cancel_rebuild()
+  expect not balances.apply(feed.replay(0, log)).took_over
+  balances.rebuild(account_of, add_up_cents)
+  expect balances.retry(2, add_up) fails NoSuchVersion { version: 2 }
+  expect balances.apply(feed.replay(0, log)).took_over
+  expect balances.retry(1, add_up) fails NoSuchVersion { version: 1 }
+}
