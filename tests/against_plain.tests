@@ -1,0 +1,192 @@
+// Runs the package and the plain versions side by side, through random histories.
+import random { Rng }
+import readmodel { Batch, Behind, Feed, Gap, Missing, Model, Numbered, Rejected, Report, View }
+import ./plain { Job, PlainFeed, PlainModel, PlainView, Rules }
+
+const log_size = 40
+
+fn key_of(job: Job, key_count: Int) -> Int? {
+  if job.owner == 0 { none } else { job.owner % key_count }
+}
+
+// A row lists the numbers that were applied to it, so it shows any repeat or change of order.
+fn fold(row: List<Int>?, job: Job, skill: Int) -> List<Int>? {
+  if job.difficulty > skill { fail Rejected { reason: "too hard" } }
+  (row else []) + [job.number]
+}
+
+fn numbers_in(gaps: [Gap]) -> List<Int> {
+  gaps.flat_map(gap => List.filled_by(gap.last - gap.first + 1, offset => gap.first + offset))
+}
+
+type Trial {
+  rng: Rng,
+  log: List<Job>,
+  second: Int = 0,
+  feed: Feed<Job>,
+  model: Model<Job, Int, List<Int>>,
+  plain_feed: PlainFeed,
+  plain: PlainModel,
+  // Every batch so far, any of which may be delivered again.
+  batches: List<Batch<Job>> = [],
+}
+
+fn Trial.new(seed: u64) -> Trial {
+  var rng = random.new(seed)
+  patience = rng.below(4)
+  log = List.filled_by(log_size, at => {
+    Job { number: at + 1, owner: rng.below(5), difficulty: max(rng.below(14) - 11, 0) }
+  })
+
+  Trial {
+    rng,
+    log,
+    feed: Feed.new(1s * patience),
+    model: Model.new(key_of(_, 3), fold(_, _, 1)),
+    plain_feed: PlainFeed { patience },
+    plain: PlainModel { live: PlainView { version: 1, rules: Rules { key_count: 3, skill: 1 } } },
+  }
+}
+
+fn Trial.events(self, numbers: [Int]) -> List<Numbered<Job>> {
+  numbers.map(number => Numbered { number, event: @log[number - 1] })
+}
+
+fn Trial.step(edit self) {
+  match @rng.below(20) {
+    0..=6 => @receive()
+    7..=14 => @replay()
+    15 => if @rng.choice(@batches) is some(batch) { @apply(copy batch) }
+    16 | 17 => @retry()
+    18 => @rebuild()
+    else => if @rng.below(4) == 0 {
+      @model.cancel_rebuild()
+      @plain = PlainModel { live: @plain.live }
+    }
+  }
+}
+
+// Sends a few numbers from around the feed's position. Now and then the model misses the batch.
+fn Trial.receive(edit self) {
+  @second += @rng.below(2)
+  nearby = List.filled_by(@rng.below(5), _ => @feed.position - 2 + @rng.below(8))
+  numbers = nearby.filter(number => 1 <= number <= log_size)
+  late = numbers.filter(number => @plain_feed.given_up.has(number))
+  given_up_before = @plain_feed.given_up.size
+
+  received = @feed.receive(@events(numbers), MonotonicTime.distant_past() + 1s * @second)
+  expect received.batch.events == @events(@plain_feed.receive(numbers, @second))
+  expect received.late == late
+  expect numbers_in(received.gaps) == @plain_feed.given_up[given_up_before..]
+  expect numbers_in(@feed.gaps_given_up()) == @plain_feed.given_up
+
+  highest = @plain_feed.arrivals.keys().max() else 0
+  awaited = @log.map(job => job.number).filter(number => {
+    @plain_feed.position < number < highest and not @plain_feed.arrivals.has(number)
+  })
+
+  expect @feed.highest == highest and numbers_in(@feed.open_gaps()) == awaited
+  if @rng.below(10) == 0 { @batches.push(received.batch) } else { @apply(received.batch) }
+}
+
+// Reads a page from a store that has some of the late events, and that rarely loses another.
+fn Trial.replay(edit self) {
+  after = @model.replay_position()
+  expect after == (@plain.next?.position else @plain.live.position)
+  var page = List<Int>()
+  for job in @log[after..].first_items(@rng.below(12)) {
+    one_in = if @plain_feed.given_up.has(job.number) { 2 } else { 30 }
+    if @rng.below(one_in) != 0 { page.push(job.number) }
+  }
+
+  usable = page.filter(number => number <= @plain_feed.position)
+  owed = @plain_feed.arrivals.keys()
+    .filter(number => after < number <= (usable.last() else @plain_feed.position))
+  @rng.shuffle(edit page)
+  if owed.filter(number => not usable.has(number)).min() is some(number) {
+    expect @feed.replay(after, @events(page)) fails Missing { number }
+    return
+  }
+
+  batch = @feed.replay(after, @events(page))
+  expect batch.after == after and batch.events == @events(usable)
+  @apply(batch)
+}
+
+fn Trial.apply(edit self, batch: Batch<Job>) {
+  @batches.push(batch)
+  if batch.after > @plain.live.position {
+    position = @plain.live.position
+    expect @model.apply(batch) fails Behind(behind) and behind.position == position
+    return
+  }
+
+  jobs = batch.events.map(each => each.event)
+  var parked = newly_parked(edit @plain.live, batch.after, jobs)
+  if edit @plain.next is some(next) { parked.append(newly_parked(edit next, batch.after, jobs)) }
+  @expect_report(@model.apply(batch), parked)
+}
+
+// Applies jobs, and returns the version and the number for each key that they parked.
+fn newly_parked(edit view: PlainView, after: Int, jobs: [Job]) -> List<(Int, Int)> {
+  before = view.stuck_on()
+  view.apply(after, jobs)
+  view.stuck_on().filter(number => not before.has(number)).map(number => (view.version, number))
+}
+
+fn Trial.retry(edit self) {
+  skill = @rng.below(3)
+  edit view = if @rng.below(3) > 0 and edit @plain.next is some(next) { next } else { @plain.live }
+  view.retry(skill)
+  parked = view.stuck_on().map(number => (view.version, number))
+  @expect_report(@model.retry(view.version, fold(_, _, skill)), parked)
+}
+
+fn Trial.rebuild(edit self) {
+  rules = Rules { key_count: 1 + @rng.below(4), skill: @rng.below(3) }
+  version = @model.rebuild(key_of(_, rules.key_count), fold(_, _, rules.skill))
+  expect version > (@plain.next?.version else @plain.live.version)
+  @plain = PlainModel { live: @plain.live, next: PlainView { version, rules } }
+}
+
+fn Trial.expect_report(edit self, report: Report<Int>, parked: [(Int, Int)]) {
+  expect report.parked.map(each => (Int(each.version), Int(each.number))) == parked
+  expect report.took_over == @plain.settle()
+}
+
+fn expect_same(view: View<Job, Int, List<Int>>, plain: PlainView) {
+  var rows = Map<Int, List<Int>>()
+  for job in plain.applied { rows.get_or_insert(plain.key(job), []).push(job.number) }
+  expect view.version == plain.version and view.position == plain.position and view.rows() == rows
+  expect view.parked().map(each => Int(each.number)) == plain.stuck_on()
+  for number in 1..=log_size { expect view.visibility(number) == plain.visibility(number) }
+}
+
+test "a feed and a model agree with the plain versions" (seed: u64) {
+  var trial = Trial.new(seed)
+  for _ in 0..120 {
+    trial.step()
+    expect_same(trial.model.live, trial.plain.live)
+    expect trial.model.blocker == trial.plain.blocker
+    expect trial.model.next?.version == trial.plain.next?.version
+    if (trial.model.next, trial.plain.next) is (some(next), some(plain)) {
+      expect_same(next, plain)
+    }
+  }
+}
+
+// This looks only at what a reader gets, so it doesn't share a mistake with the plain versions.
+test "a reader never sees a write twice, out of order, too soon or vanish" (seed: u64) {
+  var trial = Trial.new(seed), seen = List<Int>()
+  for _ in 0..120 {
+    trial.step()
+    rows = trial.model.live.rows().values()
+    expect rows.all(row => row.is_sorted())
+
+    in_rows = rows.flat_map(row => row).sorted()
+    visible = trial.log.filter(job => job.owner != 0 and trial.model.is_visible(job.number))
+    expect in_rows == visible.map(job => job.number)
+    expect seen.all(number => in_rows.has(number))
+    seen = in_rows
+  }
+}

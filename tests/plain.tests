@@ -1,0 +1,109 @@
+// Slow and obvious versions of a feed and a model, which deal with one number at a time. They call
+// nothing of the package's.
+import readmodel { Visibility }
+
+// In these tests an event fails unless the fold's skill is at least its difficulty.
+pub data Job { number: Int, owner: Int, difficulty: Int }
+
+// How a version treats jobs. It spreads them over `key_count` keys, and ignores those of owner 0.
+pub data Rules { key_count: Int, skill: Int }
+
+pub data PlainFeed {
+  patience: Int,
+  position: Int = 0,
+  // The second at which each number first came, if it came in time.
+  arrivals: Map<Int, Int> = Map(),
+  given_up: List<Int> = [],
+}
+
+// Returns the numbers that are released.
+pub fn PlainFeed.receive(edit self, numbers: [Int], now: Int) -> List<Int> {
+  for number in numbers {
+    if number > @position and not @arrivals.has(number) { @arrivals[number] = now }
+  }
+
+  var released = List<Int>()
+  loop {
+    next = @position + 1
+    if @arrivals.has(next) {
+      released.push(next)
+    } else if @arrivals.any((number, at) => number > next and now - at >= @patience) {
+      @given_up.push(next)
+    } else {
+      return released
+    }
+
+    @position = next
+  }
+}
+
+pub data PlainView {
+  version: Int,
+  rules: Rules,
+  position: Int = 0,
+  applied: List<Job> = [],
+  parked: List<Job> = [],
+  skipped: List<Int> = [],
+}
+
+pub fn PlainView.key(self, job: Job) -> Int { job.owner % @rules.key_count }
+
+pub fn PlainView.apply(edit self, after: Int, jobs: [Job]) {
+  if after > @position { return }
+  while jobs.any(job => job.number > @position) {
+    @position += 1
+    match jobs.first_where(job => job.number == @position) {
+      some(job) => @attempt(job)
+      none => @skipped.push(@position)
+    }
+  }
+}
+
+pub fn PlainView.retry(edit self, skill: Int) {
+  @rules.skill = skill
+  for job in replace(edit @parked, []) { @attempt(job) }
+}
+
+fn PlainView.attempt(edit self, job: Job) {
+  if job.owner == 0 { return }
+  is_behind_another = @parked.any(other => @key(other) == @key(job))
+  if is_behind_another or job.difficulty > @rules.skill {
+    @parked.push(job)
+  } else {
+    @applied.push(job)
+  }
+}
+
+pub fn PlainView.visibility(self, number: Int) -> Visibility {
+  if number > @position { return :pending }
+  if @skipped.has(number) { return :skipped }
+  if @parked.any(job => job.number == number) { :parked } else { :visible }
+}
+
+// Returns the number that each parked key is stuck on.
+pub fn PlainView.stuck_on(self) -> List<Int> {
+  firsts = @parked.filter(
+    job => not @parked.any(other => @key(other) == @key(job) and other.number < job.number)
+  )
+  firsts.map(job => job.number)
+}
+
+pub data PlainModel { live: PlainView, next: PlainView? = none, blocker: Int? = none }
+
+// Returns whether the rebuild took over.
+pub fn PlainModel.settle(edit self) -> Bool {
+  @blocker = none
+  next = @next else return false
+  if next.position < @live.position { return false }
+  for number in 1..=@live.position {
+    (was, now) = (@live.visibility(number), next.visibility(number))
+    if (was == :visible and now != :visible) or (was == :parked and now == :skipped) {
+      @blocker = number
+      return false
+    }
+  }
+
+  @live = next
+  @next = none
+  true
+}
