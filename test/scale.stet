@@ -1,0 +1,62 @@
+// Runs a million events through each of the package's hard cases, where any step that took
+// quadratic time would never finish. It prints how long each case took.
+import readmodel { Feed, Model, Numbered, Rejected }
+
+const log_size = 1_000_000
+const page_size = 100
+
+type Counts = Model<Int, Int, Int>
+
+fn key_of(event: Int, key_count: Int) -> Int? { event % key_count }
+
+fn count_all_but(count: Int?, event: Int, rejected: Int) -> Int? {
+  if event == rejected { fail Rejected { reason: "unlucky" } }
+  (count else 0) + 1
+}
+
+fn events(first: Int, step: Int) -> List<Numbered<Int>> {
+  List.filled_by(log_size, at => Numbered { number: first + at * step, event: first + at * step })
+}
+
+fn feed_pages(edit feed: Feed<Int>, edit counts: Counts, log: [Numbered<Int>]) {
+  for page in log.chunks(page_size) {
+    _ = counts.apply(feed.receive(page, Clock.monotonic()).batch)
+  }
+}
+
+fn replay_pages(feed: Feed<Int>, edit counts: Counts, log: [Numbered<Int>]) {
+  for page in log.chunks(page_size) {
+    _ = counts.apply(feed.replay(counts.replay_position(), page))
+  }
+}
+
+fn timed<E>(title: Str, work: fn(edit Feed<Int>, edit Counts) fails E) {
+  var feed = Feed<Int>.new(1h), counts = Counts.new(key_of(_, 50_000), count_all_but(_, _, 0))
+  start = Clock.monotonic()
+  work(edit feed, edit counts)
+  Console.print("{title}: {(Clock.monotonic() - start).ms()} ms")
+  if counts.live.rows().values().sum() != log_size { panic("{title}: the counts are wrong") }
+}
+
+fn main() {
+  timed("in order", (edit feed, edit counts) => feed_pages(edit feed, edit counts, events(1, 1)))
+  timed(
+    "backward",
+    (edit feed, edit counts) => feed_pages(edit feed, edit counts, events(log_size, -1)),
+  )
+
+  timed("a gap before each, then a rebuild", (edit feed, edit counts) => {
+    log = events(2, 2)
+    feed_pages(edit feed, edit counts, log)
+    _ = counts.apply(feed.receive([], Clock.monotonic() + 1h).batch)
+    counts.rebuild(key_of(_, 7), count_all_but(_, _, 0))
+    replay_pages(feed, edit counts, log)
+    if counts.live.version != 2 { panic("the rebuild didn't take over") }
+  })
+
+  timed("a rebuild that's blocked throughout", (edit feed, edit counts) => {
+    counts.rebuild(key_of(_, 1), count_all_but(_, _, 1))
+    feed_pages(edit feed, edit counts, events(1, 1))
+    if not counts.retry(2, count_all_but(_, _, 0)).took_over { panic("the retry didn't take over") }
+  })
+}
