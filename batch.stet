@@ -13,6 +13,10 @@ pub type Batch<Event: Owned> {
   pub readonly after: Position,
   pub readonly events: List<Numbered<Event>>,
 }
+  claim every numbered in @events { numbered.number > @after }
+  claim every j in 0..@events.size {
+    every i in 0..j { @events[i].number < @events[j].number }
+  }
 
 internal fn Batch.new(after: Position) -> Batch<Event> { Batch { after, events: [] } }
 
@@ -23,4 +27,8 @@ internal fn Batch.push(edit self, take numbered: Numbered<Event>) {
   require numbered.number > @end()
 
   @events.push(numbered)
+}
+
+pub spec fn has_number<Event: Owned>(events: [Numbered<Event>], number: Int) -> Bool {
+  any numbered in events { numbered.number == number }
 }

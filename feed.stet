@@ -1,8 +1,8 @@
 // Puts the events of one log in order, for any number of models, and decides when to give up on a
 // gap. Deciding that once, here, means that all the models agree on what the log holds.
 import sorted { SortedMap }
-import ./batch { Batch, Number, Numbered, Position }
-import ./gaps { Gap, Gaps }
+import ./batch { Batch, Number, Numbered, Position, has_number }
+import ./gaps { Gap, Gaps, covers }
 
 pub type Feed<Event: Owned + Copy> {
   // How long a gap is waited on, from when the first event beyond it arrives.
@@ -17,6 +17,9 @@ pub type Feed<Event: Owned + Copy> {
   sightings: Deque<Sighting> = Deque(),
   given_up: Gaps = Gaps.new(),
 }
+  claim @waiting.is_valid()
+  claim every entry in @waiting.entries() { entry.key > @position }
+  claim every gap in @given_up.list { gap.last < @position }
 
 // Every gap below `highest` has been known of since the time `at`, or longer.
 data Sighting { highest: Position, at: MonotonicTime }
@@ -42,6 +45,37 @@ pub fn Feed.new(patience: Duration) -> Feed<Event> { Feed { patience } }
 // Takes events in any order, and releases those whose turn has come. A repeated number is ignored.
 // Gaps are only given up on here, so call it from time to time even if there are no events.
 pub fn Feed.receive(edit self, events: [Numbered<Event>], now: MonotonicTime) -> Received<Event> {
+  // Each batch carries on from the last.
+  claim result.batch.after == old @position and result.batch.end() == @position
+
+  // Each number that the feed moves past is either released or reported, and never both.
+  claim every number: Int {
+    covers(result.gaps, number)
+      == (old @position < number <= @position and not has_number(result.batch.events, number))
+  }
+
+  claim @given_up.list == old @given_up.list + result.gaps
+
+  // A gap is given up on only if an event beyond it was sighted at least `patience` ago.
+  claim every gap in result.gaps {
+    @patience <= 0s or any sighting in (old @sightings).items() {
+      sighting.highest > gap.last and now - sighting.at >= @patience
+    }
+  }
+
+  claim every sighting in @sightings.items() {
+    (old @sightings).items().has(sighting)
+      or (sighting.at == now and has_number(events, sighting.highest))
+  }
+
+  // No event that came in time is dropped, or kept waiting once its turn has come.
+  claim every entry in @waiting.entries() { entry.key > @position + 1 }
+  claim every number: Int {
+    if number > old @position and (has_number(events, number) or (old @waiting).has(number)) {
+      has_number(result.batch.events, number) or @waiting.has(number)
+    }
+  }
+
   late = events.map(each => each.number).filter(number => @given_up.has(number))
 
   // The new events go in first, so that a gap which they fill isn't given up on.
@@ -50,6 +84,8 @@ pub fn Feed.receive(edit self, events: [Numbered<Event>], now: MonotonicTime) ->
 
   var batch = Batch<Event>.new(@position), gaps = List<Gap>()
   while @waiting.first()?.key is some(number) {
+    invariant every gap in gaps { gap.last < overdue }
+
     if Gap.between(@position, number) is some(gap) {
       if number > overdue { break }
       @given_up.push(gap)
@@ -73,6 +109,18 @@ pub fn Feed.receive(edit self, events: [Numbered<Event>], now: MonotonicTime) ->
 // reached. It fails if the page skips an event that was released, which the model would then lack
 // for good.
 pub fn Feed.replay(self, after: Position, events: [Numbered<Event>]) -> Batch<Event> fails Missing {
+  // A replay leaves out no number but those that were given up on, and so were reported.
+  claim if succeeds {
+    every number: Int {
+      if after < number <= result.end() {
+        has_number(result.events, number) or covers(@given_up.list, number)
+      }
+    }
+  }
+
+  claim if succeeds { result.after == after }
+  claim if succeeds and after < @position { after < result.end() <= @position }
+
   var batch = Batch<Event>.new(after)
   if after >= @position { return batch }
 
@@ -104,7 +152,9 @@ pub fn Feed.gaps_given_up(self) -> [Gap] { @given_up.list }
 
 fn Feed.hold(edit self, events: [Numbered<Event>], now: MonotonicTime) {
   var highest = @highest
-  for Numbered { number, event } in events {
+  for at, Numbered { number, event } in events {
+    invariant highest == @highest or has_number(events[..at], highest)
+
     if number > @position and not @waiting.has(number) { _ = @waiting.put(number, event) }
     highest = max(highest, number)
   }
@@ -115,6 +165,10 @@ fn Feed.hold(edit self, events: [Numbered<Event>], now: MonotonicTime) {
 
 // Returns the number below which every gap has had its full wait.
 fn Feed.overdue_below(self, now: MonotonicTime) -> Position {
+  claim result == 0 or any sighting in @sightings.items() {
+    sighting.highest == result and now - sighting.at >= @patience
+  }
+
   var overdue = 0
   for sighting in @sightings {
     if now - sighting.at < @patience { break }

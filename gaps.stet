@@ -17,6 +17,13 @@ pub fn Gap.between(position: Position, next: Number) -> Gap? {
 
 // Gaps in ascending order, with at least one number between each and the next.
 pub type Gaps { pub readonly list: List<Gap> }
+  claim every j in 0..@list.size {
+    every i in 0..j { @list[i].last + 1 < @list[j].first }
+  }
+
+pub spec fn covers(gaps: [Gap], number: Int) -> Bool {
+  any gap in gaps { gap.first <= number <= gap.last }
+}
 
 pub fn Gaps.new() -> Gaps { Gaps { list: [] } }
 
@@ -28,14 +35,27 @@ pub fn Gaps.push(edit self, gap: Gap) {
 
 // Returns the gap that this number is in.
 pub fn Gaps.around(self, number: Int) -> Gap? {
+  claim (result is not none) == covers(@list, number)
+  claim if result is some(gap) { @list.has(gap) and gap.first <= number <= gap.last }
+
   gap = try @list.get(@list.partition_point(each => each.last < number))
   if gap.first <= number { gap } else { none }
 }
 
-pub fn Gaps.has(self, number: Int) -> Bool { @around(number) is not none }
+pub fn Gaps.has(self, number: Int) -> Bool {
+  claim result == covers(@list, number)
+
+  @around(number) is not none
+}
 
 // Returns the lowest number that's in these gaps and not in the others.
 pub fn Gaps.first_outside(self, others: Gaps) -> Number? {
+  claim if result is none {
+    every number: Int {
+      if covers(@list, number) { covers(others.list, number) }
+    }
+  }
+
   for gap in @list {
     other = others.around(gap.first) else return gap.first
     if other.last < gap.last { return other.last + 1 }
