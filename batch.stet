@@ -14,9 +14,7 @@ pub type Batch<Event: Owned> {
   pub readonly events: List<Numbered<Event>>,
 }
   claim every numbered in @events { numbered.number > @after }
-  claim every j in 0..@events.size {
-    every i in 0..j { @events[i].number < @events[j].number }
-  }
+  claim is_ascending(@events)
 
 internal fn Batch.new(after: Position) -> Batch<Event> { Batch { after, events: [] } }
 
@@ -31,4 +29,10 @@ internal fn Batch.push(edit self, take numbered: Numbered<Event>) {
 
 pub spec fn has_number<Event: Owned>(events: [Numbered<Event>], number: Int) -> Bool {
   any numbered in events { numbered.number == number }
+}
+
+pub spec fn is_ascending<Event: Owned>(events: [Numbered<Event>]) -> Bool {
+  every j in 0..events.size {
+    every i in 0..j { events[i].number < events[j].number }
+  }
 }

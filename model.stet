@@ -12,6 +12,13 @@ pub type Model<Event: Owned + Copy, K: Key + Owned + Copy, Row: Owned + Copy> {
   pub readonly blocker: Number? = none,
   newest_version: Version = 1,
 }
+  // A write that's visible stays visible. That covers a takeover, after which `live` is the
+  // rebuild.
+  claim every method {
+    every number: Number {
+      if (old @live).shows(number) { @live.shows(number) }
+    }
+  }
 
 pub data Report<K> {
   // The keys that this call parked, or retried and had to leave parked.
@@ -45,7 +52,11 @@ pub fn Model.get(self, key: read K) -> read Row? { @live.rows().get(key) }
 // Says whether readers can see the write with this number, or else why they can't.
 pub fn Model.visibility(self, number: Number) -> Visibility { @live.visibility(number) }
 
-pub fn Model.is_visible(self, number: Number) -> Bool { @visibility(number) == :visible }
+pub fn Model.is_visible(self, number: Number) -> Bool {
+  claim result == @live.shows(number)
+
+  @visibility(number) == :visible
+}
 
 // Returns the position to replay from, which is the rebuild's if there is one.
 pub fn Model.replay_position(self) -> Position { @next?.position else @live.position }
@@ -53,6 +64,9 @@ pub fn Model.replay_position(self) -> Position { @next?.position else @live.posi
 // Folds in those of the batch's events that are new to each version. A rebuild passes over a batch
 // that it hasn't reached, and gets those events from a replay. A failure changes nothing.
 pub fn Model.apply(edit self, batch: Batch<Event>) -> Report<K> fails Behind {
+  claim fails == (batch.after > old @live.position)
+  claim if fails { identical(self, old self) } else { @live.position >= batch.end() }
+
   if not @live.can_take(batch) { fail Behind { position: @live.position } }
 
   var parked = @live.advance(batch)

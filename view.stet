@@ -1,7 +1,7 @@
 // One version of a read model: its rows, and a record of which events went into them.
-import ./batch { Batch, Number, Numbered, Position }
-import ./gaps { Gap, Gaps }
-import ./rows { Fold, Rejected, Rows }
+import ./batch { Batch, Number, Numbered, Position, has_number, is_ascending }
+import ./gaps { Gap, Gaps, covers }
+import ./rows { Applied, Fold, Rejected, Rows }
 
 // Returns the key of the row that an event belongs to, or none if the model has no use for it.
 pub type KeyOf<Event, K> = fn(Event) -> K?
@@ -32,10 +32,48 @@ pub type View<Event: Owned + Copy, K: Key + Owned + Copy, Row: Owned + Copy> {
   key_of: KeyOf<Event, K>,
   folded: Rows<Event, K, Row>,
   backlogs: Map<K, Backlog<Event>> = Map(),
-  // The number of every event in the backlogs, so that a reader needn't search them.
-  held: Set<Number> = Set(),
+  // The key of every event in the backlogs, by number, so that a reader needn't search them.
+  held: Map<Number, K> = Map(),
   skipped: Gaps = Gaps.new(),
+  // The numbers of the events that have no key.
+  ignored: ProofOnly<List<Number>> = proof_only([]),
 }
+  // What's visible stays visible.
+  claim every method {
+    every number: Number {
+      if (old self).shows(number) { @shows(number) }
+    }
+  }
+  // The history only grows, so that its claims cover all that this view has ever applied.
+  claim every method { (old @folded.history).is_prefix_of(@folded.history) }
+  // A parked event stays parked until it's applied.
+  claim every method { @keeps_held_of(old self) }
+  // What's visible has been applied, unless it has no key.
+  claim every number: Number {
+    if @shows(number) {
+      @ignored.has(number) or any past in @folded.history { past.number == number }
+    }
+  }
+  claim every gap in @skipped.list { gap.last < @position }
+  claim every number, _ in @held { number <= @position and not covers(@skipped.list, number) }
+  // What has been applied is visible.
+  claim every past in @folded.history { @shows(past.number) }
+  // A backlog is in order, and comes after all that was applied for its key.
+  claim every _, backlog in @backlogs {
+    backlog.events.size > 0 and is_ascending(backlog.events.items())
+  }
+  claim every past in @folded.history {
+    if @backlogs.get(past.key) is some(backlog) {
+      every numbered in backlog.events.items() { past.number < numbered.number }
+    }
+  }
+  // `held` says which backlog each of their events is in.
+  claim every key, backlog in @backlogs {
+    every numbered in backlog.events.items() { @held.get(numbered.number) == key }
+  }
+  claim every number, key in @held {
+    @backlogs.get(key) is some(backlog) and has_number(backlog.events.items(), number)
+  }
 
 internal fn View.new(
   version: Version,
@@ -48,6 +86,8 @@ internal fn View.new(
 pub fn View.rows(self) -> read Map<K, Row> { @folded.by_key }
 
 pub fn View.visibility(self, number: Number) -> Visibility {
+  claim (result == :visible) == @shows(number)
+
   if number > @position { return :pending }
   if @held.has(number) { return :parked }
   if @skipped.has(number) { :skipped } else { :visible }
@@ -69,6 +109,11 @@ pub fn View.parked(self) -> List<Parked<K>> {
 // there and parked here, or one that arrived there and was skipped here.
 internal fn View.first_setback(self, live: View<Event, K, Row>) -> Number? {
   require @position == live.position
+  claim if result is none {
+    every number: Number {
+      if live.shows(number) { @shows(number) }
+    }
+  }
 
   var setbacks = @held.keys().filter(number => live.visibility(number) == :visible)
   if @skipped.first_outside(live.skipped) is some(number) { setbacks.push(number) }
@@ -82,6 +127,15 @@ internal fn View.can_take(self, batch: Batch<Event>) -> Bool { batch.after <= @p
 // parked.
 internal fn View.advance(edit self, batch: Batch<Event>) -> List<Parked<K>> {
   require @can_take(batch)
+  claim @position == max(old @position, batch.end())
+
+  // Each new event that has a key is applied to that key, or else kept in that key's backlog.
+  claim every numbered in batch.events {
+    if numbered.number > old @position and @key_of(numbered.event) is some(key) {
+      @folded.history.has(Applied { key, number: numbered.number })
+        or @held.get(numbered.number) == key
+    }
+  }
 
   var newly_parked = List<Parked<K>>()
   for numbered in batch.events {
@@ -95,19 +149,27 @@ internal fn View.advance(edit self, batch: Batch<Event>) -> List<Parked<K>> {
 fn View.take_next(edit self, numbered: Numbered<Event>) -> Parked<K>? {
   require numbered.number > @position
 
+  // An event is only held up by its own failure, or by an earlier one of its own key.
+  claim if not @shows(numbered.number) {
+    Rows.apply failed _ or (@key_of(numbered.event) is some(key) and (old @backlogs).has(key))
+  }
+
   if Gap.between(@position, numbered.number) is some(gap) { @skipped.push(gap) }
   @position = numbered.number
-  key = try @key_of(numbered.event)
+  key = @key_of(numbered.event) else {
+    @ignored = proof_only(@ignored + [numbered.number])
+    return none
+  }
 
   if edit @backlogs.get(key) is some(backlog) {
     backlog.events.push_back(numbered)
-    @held.add(numbered.number)
+    @held[numbered.number] = key
     return none
   }
 
   @folded.apply(key, numbered) catch Rejected { reason } {
     @backlogs[key] = Backlog { reason, events: Deque.of([numbered]) }
-    @held.add(numbered.number)
+    @held[numbered.number] = key
     return Parked { version: @version, key, number: numbered.number, reason }
   }
 
@@ -119,7 +181,11 @@ fn View.take_next(edit self, numbered: Numbered<Event>) -> Parked<K>? {
 internal fn View.retry(edit self, take fold: Fold<Event, Row>) -> List<Parked<K>> {
   @folded.replace_fold(fold)
   for key in @backlogs.keys() {
-    while @retry_oldest(key) {}
+    invariant @keeps_held_of(old self)
+
+    while @retry_oldest(key) {
+      invariant @keeps_held_of(old self)
+    }
   }
 
   @parked()
@@ -136,4 +202,15 @@ fn View.retry_oldest(edit self, key: K) -> Bool {
   @held.swap_remove(backlog.events.remove(0).number)
   if backlog.events.is_empty() { @backlogs.swap_remove(key) }
   true
+}
+
+// Whether the write with this number is visible, for claims.
+internal spec fn View.shows(self, number: Int) -> Bool {
+  number <= @position and not @held.has(number) and not covers(@skipped.list, number)
+}
+
+spec fn View.keeps_held_of(self, earlier: View<Event, K, Row>) -> Bool {
+  every number, key in earlier.held {
+    @held.get(number) == key or @folded.history.has(Applied { key, number })
+  }
 }
