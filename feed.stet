@@ -1,5 +1,5 @@
 // Puts the events of one log in order, for any number of models, and decides when to give up on a
-// gap. Deciding that once, here, means that all the models agree on what the log holds.
+// gap. Deciding that here means that each gap is waited on and reported once, for all the models.
 import sorted { SortedMap }
 import ./batch { Batch, Number, Numbered, Position, has_number }
 import ./gaps { Gap, Gaps, covers }

@@ -11,7 +11,7 @@ pub Gap is Shown {
 }
 
 // Returns the numbers that are left out by going straight from `position` to `next`, if any are.
-pub fn Gap.between(position: Position, next: Number) -> Gap? {
+internal fn Gap.between(position: Position, next: Number) -> Gap? {
   if next - 1 > position { Gap { first: position + 1, last: next - 1 } } else { none }
 }
 
