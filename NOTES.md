@@ -6,6 +6,8 @@
 - **What if an event has a wrong number, far ahead of the log?** It can't be told from a long gap.
   So once the wait is over, every number below it is given up on and reported, and the real events
   that follow are all late. Only the store's own numbers should be passed in.
+- **Has a rebuild "applied" an event that it has no key for?** It counts as applied, and so as
+  visible. Otherwise a new version could never stop using a kind of event.
 - **Who keeps the log and the views?** The caller's store keeps the log, and the views are in
   memory. Nothing is saved, so after a restart the caller feeds the log in again from its start.
 
@@ -16,3 +18,18 @@
 4. An event that fails holds up its own key and no other, and none of that key's events is lost.
 5. A write is called visible only if the model has applied it, and from then on it stays visible.
 6. A rebuilt model takes over only when it has applied everything that the old one has.
+
+## Other rules
+- Every key waits behind a gap, since the missing event could belong to any of them.
+- If two events have the same number, the first to arrive is used.
+- An event that arrives in the very call that would give up on it is in time.
+- With a patience of 0 or less, a gap is given up on at once.
+- A late event is reported each time that it's delivered. A caller that only reads after the feed's
+  position never delivers one, and has just the gap's report to go by.
+- A replay includes late events, so a rebuilt or newly added model can show a write that another
+  model calls skipped.
+- A rebuild takes over only at the old version's position. An event that's parked in both doesn't
+  stop it, but one that's parked in the old version and skipped in the rebuild does.
+- Starting a rebuild drops any that's under way. A version's number is never used again.
+- A retry doesn't fold again the events that were already applied. That takes a rebuild.
+- A model takes batches from one feed. Nothing checks that.
