@@ -84,6 +84,8 @@ pub fn Feed.receive(edit self, events: [Numbered<Event>], now: MonotonicTime) ->
 
   var batch = Batch<Event>.new(@position), gaps = List<Gap>()
   while @waiting.first()?.key is some(number) {
+    decreases @waiting.size
+    invariant batch.end() == @position
     invariant every gap in gaps { gap.last < overdue }
 
     if Gap.between(@position, number) is some(gap) {

@@ -99,7 +99,7 @@ pub fn Model.rebuild(
   take key_of: KeyOf<Event, K>,
   take fold: Fold<Event, Row>,
 ) -> ignorable Version {
-  @newest_version += 1
+  @newest_version = @newest_version.checked_add(1) else panic("no model is rebuilt 2^63 times")
   @next = View.new(@newest_version, key_of, fold)
   @blocker = none
   @newest_version

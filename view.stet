@@ -184,6 +184,7 @@ internal fn View.retry(edit self, take fold: Fold<Event, Row>) -> List<Parked<K>
     invariant @keeps_held_of(old self)
 
     while @retry_oldest(key) {
+      decreases @held.size
       invariant @keeps_held_of(old self)
     }
   }
@@ -193,6 +194,8 @@ internal fn View.retry(edit self, take fold: Fold<Event, Row>) -> List<Parked<K>
 
 // Tries the event that a key is parked on. Returns false if it fails, or the key isn't parked.
 fn View.retry_oldest(edit self, key: K) -> Bool {
+  claim if result { @held.size < old @held.size }
+
   edit backlog = @backlogs.get(key) else return false
   @folded.apply(key, backlog.events[0]) catch Rejected { reason } {
     backlog.reason = reason
