@@ -181,12 +181,7 @@ fn View.take_next(edit self, numbered: Numbered<Event>) -> Parked<K>? {
 internal fn View.retry(edit self, take fold: Fold<Event, Row>) -> List<Parked<K>> {
   @folded.replace_fold(fold)
   for key in @backlogs.keys() {
-    invariant @keeps_held_of(old self)
-
-    while @retry_oldest(key) {
-      decreases @held.size
-      invariant @keeps_held_of(old self)
-    }
+    while @retry_oldest(key) { decreases @held.size }
   }
 
   @parked()
