@@ -98,7 +98,8 @@ demo/main.stet goes further, with two models, gaps and a retry.
   number that arrives in time is released, or waits behind a gap.
 - A gap is given up on only if a later event arrived at least `patience` before.
 - A replay leaves out no number in its range but those that were given up on.
-- No index is out of range and no number overflows in the package, even at the largest event number.
+- No index is out of range and no event number overflows, even the largest. The count of versions is
+  checked at run time.
 
 The proofs are checked for events, keys and rows that are Ints, with key functions and folds that
 look their answers up in any table (proved.stet). They follow events by number, through a record
