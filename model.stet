@@ -47,10 +47,19 @@ pub fn Model.new(
   Model { live: View.new(1, key_of, fold) }
 }
 
-pub fn Model.get(self, key: read K) -> read Row? { @live.rows().get(key) }
+// Returns a row of the live version. Readers never get one from a rebuild that hasn't taken over.
+pub fn Model.get(self, key: read K) -> read Row? {
+  claim identical(result, @live.rows().get(key))
+
+  @live.rows().get(key)
+}
 
 // Says whether readers can see the write with this number, or else why they can't.
-pub fn Model.visibility(self, number: Number) -> Visibility { @live.visibility(number) }
+pub fn Model.visibility(self, number: Number) -> Visibility {
+  claim result == @live.visibility(number)
+
+  @live.visibility(number)
+}
 
 pub fn Model.is_visible(self, number: Number) -> Bool {
   claim result == @live.shows(number)

@@ -83,10 +83,18 @@ internal fn View.new(
   View { version, key_of, folded: Rows.new(fold) }
 }
 
-pub fn View.rows(self) -> read Map<K, Row> { @folded.by_key }
+pub fn View.rows(self) -> read Map<K, Row> {
+  claim identical(result, @folded.by_key)
+
+  @folded.by_key
+}
 
 pub fn View.visibility(self, number: Number) -> Visibility {
   claim (result == :visible) == @shows(number)
+  claim (result == :pending) == (number > @position)
+  claim (result == :skipped) == covers(@skipped.list, number)
+  claim (result == :parked)
+    == any _, backlog in @backlogs { has_number(backlog.events.items(), number) }
 
   if number > @position { return :pending }
   if @held.has(number) { return :parked }

@@ -4,6 +4,7 @@ import readmodel { Batch, Behind, Feed, Gap, Missing, Model, Numbered, Rejected,
 import ./plain { Job, PlainFeed, PlainModel, PlainView, Rules }
 
 const log_size = 40
+const most_keys = 4
 
 fn key_of(job: Job, key_count: Int) -> Int? {
   if job.owner == 0 { none } else { job.owner % key_count }
@@ -143,7 +144,7 @@ fn Trial.retry(edit self) {
 }
 
 fn Trial.rebuild(edit self) {
-  rules = Rules { key_count: 1 + @rng.below(4), skill: @rng.below(3) }
+  rules = Rules { key_count: 1 + @rng.below(most_keys), skill: @rng.below(3) }
   version = @model.rebuild(key_of(_, rules.key_count), fold(_, _, rules.skill))
   expect version > (@plain.next?.version else @plain.live.version)
   @plain = PlainModel { live: @plain.live, next: PlainView { version, rules } }
@@ -155,11 +156,24 @@ fn Trial.expect_report(edit self, report: Report<Int>, parked: [(Int, Int)]) {
 }
 
 fn expect_same(view: View<Job, Int, List<Int>>, plain: PlainView) {
-  var rows = Map<Int, List<Int>>()
-  for job in plain.applied { rows.get_or_insert(plain.key(job), []).push(job.number) }
-  expect view.version == plain.version and view.position == plain.position and view.rows() == rows
+  expect view.version == plain.version and view.position == plain.position
+  expect view.rows() == plain.rows()
   expect view.parked().map(each => Int(each.number)) == plain.stuck_on()
+  for key in 0..most_keys {
+    expect view.is_parked(key) == plain.parked.any(job => plain.key(job) == key)
+  }
+
   for number in 1..=log_size { expect view.visibility(number) == plain.visibility(number) }
+}
+
+// A reader's calls answer from the live version, whatever state a rebuild is in.
+fn expect_reads(model: Model<Job, Int, List<Int>>, live: PlainView) {
+  rows = live.rows()
+  for key in 0..most_keys { expect model.get(key) == rows.get(key) }
+  for number in 1..=log_size {
+    expect model.visibility(number) == live.visibility(number)
+    expect model.is_visible(number) == (live.visibility(number) == :visible)
+  }
 }
 
 test "a feed and a model agree with the plain versions" (seed: u64) {
@@ -167,6 +181,7 @@ test "a feed and a model agree with the plain versions" (seed: u64) {
   for _ in 0..120 {
     trial.step()
     expect_same(trial.model.live, trial.plain.live)
+    expect_reads(trial.model, trial.plain.live)
     expect trial.model.blocker == trial.plain.blocker
     expect trial.model.next?.version == trial.plain.next?.version
     if (trial.model.next, trial.plain.next) is (some(next), some(plain)) {
@@ -180,7 +195,7 @@ test "a reader never sees a write twice, out of order, too soon or vanish" (seed
   var trial = Trial.new(seed), seen = List<Int>()
   for _ in 0..120 {
     trial.step()
-    rows = trial.model.live.rows().values()
+    rows = List.filled_by(most_keys, key => trial.model.get(key) else [])
     expect rows.all(row => row.is_sorted())
 
     in_rows = rows.flat_map(row => row).sorted()

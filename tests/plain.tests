@@ -74,6 +74,13 @@ fn PlainView.attempt(edit self, job: Job) {
   }
 }
 
+// Returns the numbers that were applied to each key, in the order in which that was done.
+pub fn PlainView.rows(self) -> Map<Int, List<Int>> {
+  var rows = Map<Int, List<Int>>()
+  for job in @applied { rows.get_or_insert(@key(job), []).push(job.number) }
+  rows
+}
+
 pub fn PlainView.visibility(self, number: Int) -> Visibility {
   if number > @position { return :pending }
   if @skipped.has(number) { return :skipped }

@@ -39,6 +39,25 @@ test "a rebuild that parks an event which the old version applied waits for a re
   expect balances.get("ann") == 4 and balances.blocker is none
 }
 
+test "readers get nothing from a rebuild that has caught up but is blocked" {
+  log = [pay(1, "ann", 5), pay(2, "ann", -8), pay(3, "bo", -1), pay(4, "cy", 1), pay(5, "di", 1)]
+  var feed = hasty_feed(), balances = live_on(edit feed, log[..2] + log[4..])
+  balances.rebuild(account_of, add_up_within(_, _, 0))
+  expect not balances.apply(feed.replay(0, log)).took_over and balances.blocker == 2
+
+  // The rebuild has 5 for Ann and 1 for Cy. It has parked 2 and 3, and applied 4.
+  expect balances.get("ann") == -3 and balances.get("cy") is none
+  expect balances.visibility(2) == :visible
+  expect balances.visibility(3) == :skipped and balances.visibility(4) == :skipped
+}
+
+test "the reason that a write isn't visible is the live version's, and not the rebuild's" {
+  var feed = hasty_feed(), balances = Balances.new(account_of, add_up_within(_, _, 0))
+  _ = balances.apply(release(edit feed, [pay(1, "ann", -1), pay(3, "bo", 1)]))
+  balances.rebuild(account_of, add_up)
+  expect balances.visibility(1) == :parked and balances.visibility(2) == :skipped
+}
+
 test "an event that's parked in both versions doesn't stop a takeover" {
   log = [pay(1, "ann", -1), pay(2, "bo", 1)]
   var feed = hasty_feed(), balances = Balances.new(account_of, add_up_within(_, _, 0))
