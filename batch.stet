@@ -31,6 +31,16 @@ pub spec fn has_number<Event: Owned>(events: [Numbered<Event>], number: Int) -> 
   any numbered in events { numbered.number == number }
 }
 
+// Whether this is one of the events, with no other before it that has its number.
+pub spec fn is_first_in<Event: Owned>(
+  events: [Numbered<Event>],
+  numbered: Numbered<Event>,
+) -> Bool {
+  any j in 0..events.size {
+    identical(events[j], numbered) and every i in 0..j { events[i].number != numbered.number }
+  }
+}
+
 pub spec fn is_ascending<Event: Owned>(events: [Numbered<Event>]) -> Bool {
   every j in 0..events.size {
     every i in 0..j { events[i].number < events[j].number }

@@ -1,7 +1,7 @@
 // Puts the events of one log in order, for any number of models, and decides when to give up on a
 // gap. Deciding that here means that each gap is waited on and reported once, for all the models.
 import sorted { SortedMap }
-import ./batch { Batch, Number, Numbered, Position, has_number }
+import ./batch { Batch, Number, Numbered, Position, has_number, is_first_in }
 import ./gaps { Gap, Gaps, covers }
 
 pub type Feed<Event: Owned + Copy> {
@@ -76,6 +76,16 @@ pub fn Feed.receive(edit self, events: [Numbered<Event>], now: MonotonicTime) ->
     }
   }
 
+  // Each number keeps the first event that came with it, while it waits and when it's released.
+  claim every numbered in result.batch.events { (old self).would_keep(events, numbered) }
+  claim every entry in @waiting.entries() {
+    (old self).would_keep(events, Numbered { number: entry.key, event: entry.value })
+  }
+
+  // Every event that comes after its gap was given up on is reported, and no other is.
+  claim result.late
+    == events.map(each => each.number).filter(number => covers(old @given_up.list, number))
+
   late = events.map(each => each.number).filter(number => @given_up.has(number))
 
   // The new events go in first, so that a gap which they fill isn't given up on.
@@ -120,13 +130,38 @@ pub fn Feed.replay(self, after: Position, events: [Numbered<Event>]) -> Batch<Ev
     }
   }
 
+  // It has every number of the page that's in range, each with the first event that has it.
+  claim if succeeds {
+    every numbered in events {
+      if after < numbered.number <= @position { has_number(result.events, numbered.number) }
+    }
+  }
+
+  claim if succeeds {
+    every numbered in result.events { is_first_in(events, numbered) }
+  }
+
   claim if succeeds { result.after == after }
   claim if succeeds and after < @position { after < result.end() <= @position }
 
   var batch = Batch<Event>.new(after)
   if after >= @position { return batch }
 
-  for numbered in take events.sorted_by(each => each.number) {
+  page = events.sorted_by(each => each.number)
+  spec in_order = page
+  prove every j in 0..page.size {
+    if j == 0 or page[j - 1].number != page[j].number { is_first_in(events, page[j]) }
+  }
+
+  for at, numbered in take page {
+    invariant batch.after == after
+    invariant every done in in_order[..at] {
+      if after < done.number <= @position { has_number(batch.events, done.number) }
+    }
+
+    invariant batch.end() == after or has_number(in_order[..at], batch.end())
+    invariant every kept in batch.events { is_first_in(events, kept) }
+
     if not (batch.end() < numbered.number <= @position) { continue }
     expected = @first_released_after(batch.end())
     if numbered.number > expected { fail Missing { number: expected } }
@@ -185,4 +220,12 @@ fn Feed.first_released_after(self, position: Position) -> Number {
 
   // A gap is only ever given up on to release the event that follows it.
   (@given_up.around(position + 1)?.last else position) + 1
+}
+
+// Whether this is the event that counts for its number, when these events are delivered.
+spec fn Feed.would_keep(self, events: [Numbered<Event>], numbered: Numbered<Event>) -> Bool {
+  match @waiting.get(numbered.number) {
+    some(event) => identical(event, numbered.event)
+    none => is_first_in(events, numbered)
+  }
 }

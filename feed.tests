@@ -57,6 +57,13 @@ test "an event that comes after its gap was given up on is reported, and not rel
   expect received.late == [3] and received.batch.events == events([5])
 }
 
+test "every late event is reported, however many come at once" {
+  var feed = Feed<Text>.new(0s)
+  _ = feed.receive(events([2001]), at(0s))
+  numbers = List.filled_by(2000, at => Number(2000 - at)) + [Number(7)]
+  expect feed.receive(events(numbers), at(0s)).late == numbers
+}
+
 test "a time that goes backward cuts no wait short" {
   var feed = Feed<Text>.new(5s)
   _ = feed.receive(events([2]), at(10s))
@@ -82,6 +89,12 @@ test "a replay is put in order, and keeps to what's between its start and the fe
   batch = feed_with_gap().replay(1, events([7, 6, 2, 5, 1, 2]))
   expect batch.after == 1 and batch.events == events([2, 5, 6])
   expect feed_with_gap().replay(6, events([7])).events == []
+}
+
+test "a replay uses the first of two events with the same number" {
+  another = Numbered<Text> { number: 2, event: "another" }
+  expect feed_with_gap().replay(0, events([2, 1]) + [another]).events == events([1, 2])
+  expect feed_with_gap().replay(1, [another] + events([2])).events == [another]
 }
 
 test "a replay includes an event that came late" {
