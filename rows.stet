@@ -12,13 +12,22 @@ pub Rejected is Shown {
 // It can't edit the old row, so an event that fails is never left half applied.
 pub type Fold<Event, Row> = fn(Row?, Event) -> Row? fails Rejected
 
-pub data Applied<K> { key: K, number: Number }
+// A record, for proofs, that an event was folded into a key's row, by which fold, and what the row
+// was before and after.
+pub data Applied<Event: Owned, K, Row> {
+  key: K,
+  number: Number,
+  event: Event,
+  fold: Fold<Event, Row>,
+  before: Row?,
+  after: Row?,
+}
 
 pub type Rows<Event: Owned + Copy, K: Key + Owned + Copy, Row: Owned + Copy> {
   pub readonly by_key: Map<K, Row> = Map(),
-  fold: Fold<Event, Row>,
+  pub readonly fold: Fold<Event, Row>,
   // Each event that has been folded in, in the order in which that was done.
-  pub readonly history: ProofOnly<List<Applied<K>>> = proof_only([]),
+  pub readonly history: ProofOnly<List<Applied<Event, K, Row>>> = proof_only([]),
 }
   // No event is applied twice.
   claim every j in 0..@history.size {
@@ -30,6 +39,16 @@ pub type Rows<Event: Owned + Copy, K: Key + Owned + Copy, Row: Owned + Copy> {
       if @history[i].key == @history[j].key { @history[i].number < @history[j].number }
     }
   }
+  // A key's row is the one that its latest event left, and a key with no events has none.
+  claim every key: K { identical(@by_key.get(key), row_after(@history, key)) }
+  // Each event was folded into the row that the one before it left.
+  claim every at in 0..@history.size {
+    identical(@history[at].before, row_after(@history[..at], @history[at].key))
+  }
+  // The row that an event left is the one that its fold returns.
+  claim every past in @history {
+    past.fold(past.before, past.event) returns row and identical(past.after, row)
+  }
 
 pub fn Rows.new(take fold: Fold<Event, Row>) -> Rows<Event, K, Row> { Rows { fold } }
 
@@ -38,10 +57,21 @@ pub fn Rows.apply(edit self, key: K, numbered: Numbered<Event>) fails Rejected {
     past.number != numbered.number and (past.key != key or past.number < numbered.number)
   }
 
+  spec before = (old @by_key).get(key)
+  spec number = numbered.number
+  spec event = numbered.event
+
   claim if succeeds {
-    @history == old @history + [Applied { key, number: numbered.number }]
+    identical(
+      @history,
+      old @history + [Applied { key, number, event, fold: @fold, before, after: @by_key.get(key) }],
+    )
   }
 
+  claim identical(@fold, old @fold)
+
+  // It fails just when the fold does, and for the fold's reason.
+  claim if @fold(before, event) fails rejected { fails rejected } else { succeeds }
   claim if fails { identical(self, old self) }
   claim every other: K {
     other == key or identical(@by_key.get(other), (old @by_key).get(other))
@@ -52,7 +82,25 @@ pub fn Rows.apply(edit self, key: K, numbered: Numbered<Event>) fails Rejected {
     none => _ = @by_key.swap_remove(key)
   }
 
-  @history = proof_only(@history + [Applied { key, number: numbered.number }])
+  spec after = @by_key.get(key)
+  @history = proof_only(@history + [Applied { key, number, event, fold: @fold, before, after }])
 }
 
-pub fn Rows.replace_fold(edit self, take fold: Fold<Event, Row>) { @fold = fold }
+pub fn Rows.replace_fold(edit self, take fold: Fold<Event, Row>) {
+  claim identical(self, Rows { ..old self, fold: old fold })
+
+  @fold = fold
+}
+
+pub spec fn Rows.has_applied(self, key: K, number: Int) -> Bool {
+  any past in @history { past.key == key and past.number == number }
+}
+
+// Returns the row that the last of these events for this key left.
+pub spec fn row_after<Event: Owned + Copy, K: Key + Owned + Copy, Row: Owned + Copy>(
+  history: [Applied<Event, K, Row>],
+  key: K,
+) -> Row? {
+  last = history.last() else return none
+  if last.key == key { last.after } else { row_after(history[..history.size - 1], key) }
+}

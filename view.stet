@@ -1,7 +1,7 @@
 // One version of a read model: its rows, and a record of which events went into them.
 import ./batch { Batch, Number, Numbered, Position, has_number, is_ascending }
 import ./gaps { Gap, Gaps, covers }
-import ./rows { Applied, Fold, Rejected, Rows }
+import ./rows { Fold, Rejected, Rows }
 
 // Returns the key of the row that an event belongs to, or none if the model has no use for it.
 pub type KeyOf<Event, K> = fn(Event) -> K?
@@ -140,8 +140,7 @@ internal fn View.advance(edit self, batch: Batch<Event>) -> List<Parked<K>> {
   // Each new event that has a key is applied to that key, or else kept in that key's backlog.
   claim every numbered in batch.events {
     if numbered.number > old @position and @key_of(numbered.event) is some(key) {
-      @folded.history.has(Applied { key, number: numbered.number })
-        or @held.get(numbered.number) == key
+      @folded.has_applied(key, numbered.number) or @held.get(numbered.number) == key
     }
   }
 
@@ -216,7 +215,5 @@ internal spec fn View.shows(self, number: Int) -> Bool {
 }
 
 spec fn View.keeps_held_of(self, earlier: View<Event, K, Row>) -> Bool {
-  every number, key in earlier.held {
-    @held.get(number) == key or @folded.history.has(Applied { key, number })
-  }
+  every number, key in earlier.held { @held.get(number) == key or @folded.has_applied(key, number) }
 }
