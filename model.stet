@@ -12,13 +12,10 @@ pub type Model<Event: Owned + Copy, K: Key + Owned + Copy, Row: Owned + Copy> {
   pub readonly blocker: Number? = none,
   newest_version: Version = 1,
 }
-  // A write that's visible stays visible. That covers a takeover, after which `live` is the
-  // rebuild.
-  claim every method {
-    every number: Number {
-      if (old @live).shows(number) { @live.shows(number) }
-    }
-  }
+  // A write that's visible stays visible, and one that's parked is never lost. That covers a
+  // takeover, after which `live` is the rebuild.
+  claim every method { @live.has_all_of(old @live) }
+  claim if @next is some(next) { next.position <= @live.position }
 
 pub data Report<K> {
   // The keys that this call parked, or retried and had to leave parked.
@@ -49,7 +46,7 @@ pub fn Model.new(
 
 // Returns a row of the live version. Readers never get one from a rebuild that hasn't taken over.
 pub fn Model.get(self, key: read K) -> read Row? {
-  claim identical(result, @live.rows().get(key))
+  claim identical(result, @live.row_of(key))
 
   @live.rows().get(key)
 }
@@ -63,6 +60,7 @@ pub fn Model.visibility(self, number: Number) -> Visibility {
 
 pub fn Model.is_visible(self, number: Number) -> Bool {
   claim result == @live.shows(number)
+  claim result == @live.has_folded(number)
 
   @visibility(number) == :visible
 }
@@ -75,6 +73,7 @@ pub fn Model.replay_position(self) -> Position { @next?.position else @live.posi
 pub fn Model.apply(edit self, batch: Batch<Event>) -> Report<K> fails Behind {
   claim fails == (batch.after > old @live.position)
   claim if fails { identical(self, old self) } else { @live.position >= batch.end() }
+  claim if succeeds { @live.has_taken_batch(batch, old @live.position) }
 
   if not @live.can_take(batch) { fail Behind { position: @live.position } }
 

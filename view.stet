@@ -1,7 +1,7 @@
 // One version of a read model: its rows, and a record of which events went into them.
 import ./batch { Batch, Number, Numbered, Position, has_number, is_ascending }
 import ./gaps { Gap, Gaps, covers }
-import ./rows { Fold, Rejected, Rows }
+import ./rows { Fold, Rejected, Rows, row_after }
 
 // Returns the key of the row that an event belongs to, or none if the model has no use for it.
 pub type KeyOf<Event, K> = fn(Event) -> K?
@@ -25,6 +25,9 @@ pub data Parked<K> { version: Version, key: K, number: Number, reason: Text }
 // A parked key's events, in order, starting with the one that failed.
 type Backlog<Event: Owned> { reason: Text, events: Deque<Numbered<Event>> }
 
+// A record, for proofs, of an event and the key that it was given.
+data Taken<Event: Owned, K> { event: Event, key: K? }
+
 pub type View<Event: Owned + Copy, K: Key + Owned + Copy, Row: Owned + Copy> {
   pub readonly version: Version,
   // Every number up to this one is visible, parked or skipped.
@@ -35,8 +38,8 @@ pub type View<Event: Owned + Copy, K: Key + Owned + Copy, Row: Owned + Copy> {
   // The key of every event in the backlogs, by number, so that a reader needn't search them.
   held: Map<Number, K> = Map(),
   skipped: Gaps = Gaps.new(),
-  // The numbers of the events that have no key.
-  ignored: ProofOnly<List<Number>> = proof_only([]),
+  // Every event that this view has taken from a batch, by number.
+  taken: ProofOnly<SpecMap<Int, Taken<Event, K>>> = proof_only(SpecMap<Int, Taken<Event, K>>()),
 }
   // What's visible stays visible.
   claim every method {
@@ -48,11 +51,22 @@ pub type View<Event: Owned + Copy, K: Key + Owned + Copy, Row: Owned + Copy> {
   claim every method { (old @folded.history).is_prefix_of(@folded.history) }
   // A parked event stays parked until it's applied.
   claim every method { @keeps_held_of(old self) }
-  // What's visible has been applied, unless it has no key.
-  claim every number: Number {
-    if @shows(number) {
-      @ignored.has(number) or any past in @folded.history { past.number == number }
+  // An event that has been taken is never forgotten or swapped for another.
+  claim every method {
+    every number: Int {
+      if (old @taken).has(number) { identical(@taken.get(number), (old @taken).get(number)) }
     }
+  }
+  // Each number so far was either taken or skipped.
+  claim every number: Int {
+    @taken.has(number) == (1 <= number <= @position and not covers(@skipped.list, number))
+  }
+  // A write is visible just when it has been folded into its key's row, or has no key.
+  claim every number: Number { @shows(number) == @has_folded(number) }
+  // Only the events that were taken are applied or parked, and each under its own key.
+  claim every past in @folded.history { @has_taken(past.number, past.event, past.key) }
+  claim every key, backlog in @backlogs {
+    every numbered in backlog.events.items() { @has_taken(numbered.number, numbered.event, key) }
   }
   claim every gap in @skipped.list { gap.last < @position }
   claim every number, _ in @held { number <= @position and not covers(@skipped.list, number) }
@@ -84,7 +98,7 @@ internal fn View.new(
 }
 
 pub fn View.rows(self) -> read Map<K, Row> {
-  claim identical(result, @folded.by_key)
+  claim every key: K { identical(result.get(key), @row_of(key)) }
 
   @folded.by_key
 }
@@ -117,11 +131,7 @@ pub fn View.parked(self) -> List<Parked<K>> {
 // there and parked here, or one that arrived there and was skipped here.
 internal fn View.first_setback(self, live: View<Event, K, Row>) -> Number? {
   require @position == live.position
-  claim if result is none {
-    every number: Number {
-      if live.shows(number) { @shows(number) }
-    }
-  }
+  claim if result is none { @has_all_of(live) }
 
   var setbacks = @held.keys().filter(number => live.visibility(number) == :visible)
   if @skipped.first_outside(live.skipped) is some(number) { setbacks.push(number) }
@@ -136,6 +146,17 @@ internal fn View.can_take(self, batch: Batch<Event>) -> Bool { batch.after <= @p
 internal fn View.advance(edit self, batch: Batch<Event>) -> List<Parked<K>> {
   require @can_take(batch)
   claim @position == max(old @position, batch.end())
+
+  // It takes the batch's new events, and no others.
+  claim every numbered in batch.events {
+    if numbered.number > old @position {
+      @has_taken(numbered.number, numbered.event, @key_of(numbered.event))
+    }
+  }
+
+  claim every number: Int {
+    if number > old @position and @taken.has(number) { has_number(batch.events, number) }
+  }
 
   // Each new event that has a key is applied to that key, or else kept in that key's backlog.
   claim every numbered in batch.events {
@@ -163,10 +184,10 @@ fn View.take_next(edit self, numbered: Numbered<Event>) -> Parked<K>? {
 
   if Gap.between(@position, numbered.number) is some(gap) { @skipped.push(gap) }
   @position = numbered.number
-  key = @key_of(numbered.event) else {
-    @ignored = proof_only(@ignored + [numbered.number])
-    return none
-  }
+  its_key = @key_of(numbered.event)
+  @taken =
+    proof_only(@taken.with_entry(numbered.number, Taken { event: numbered.event, key: its_key }))
+  key = try its_key
 
   if edit @backlogs.get(key) is some(backlog) {
     backlog.events.push_back(numbered)
@@ -212,6 +233,38 @@ fn View.retry_oldest(edit self, key: K) -> Bool {
 // Whether the write with this number is visible, for claims.
 internal spec fn View.shows(self, number: Int) -> Bool {
   number <= @position and not @held.has(number) and not covers(@skipped.list, number)
+}
+
+spec fn View.has_taken(self, number: Int, event: Event, key: K?) -> Bool {
+  identical(@taken.get(number), some(Taken { event, key }))
+}
+
+// Whether the event with this number has been folded into its key's row, or has no key.
+internal spec fn View.has_folded(self, number: Int) -> Bool {
+  taken = @taken.get(number) else return false
+  key = taken.key else return true
+  @folded.has_applied(key, number)
+}
+
+// Returns the row that the fold returned for the latest event that was applied to this key.
+internal spec fn View.row_of(self, key: K) -> Row? { row_after(@folded.history, key) }
+
+// Whether this view shows every write that the other does, and has taken every one that's parked
+// there.
+internal spec fn View.has_all_of(self, other: View<Event, K, Row>) -> Bool {
+  every number: Number {
+    (if other.shows(number) { @shows(number) })
+      and (if other.taken.has(number) { @taken.has(number) })
+  }
+}
+
+// Whether this view has taken each of the batch's events that's beyond `after`.
+internal spec fn View.has_taken_batch(self, batch: Batch<Event>, after: Int) -> Bool {
+  every numbered in batch.events {
+    if numbered.number > after {
+      identical(@taken.get(numbered.number)?.event, some(numbered.event))
+    }
+  }
 }
 
 spec fn View.keeps_held_of(self, earlier: View<Event, K, Row>) -> Bool {
