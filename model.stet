@@ -16,6 +16,10 @@ pub type Model<Event: Owned + Copy, K: Key + Owned + Copy, Row: Owned + Copy> {
   // takeover, after which `live` is the rebuild.
   claim every method { @live.has_all_of(old @live) }
   claim if @next is some(next) { next.position <= @live.position }
+  // A version's number is never used again.
+  claim @live.version <= @newest_version
+  claim if @next is some(next) { @live.version < next.version == @newest_version }
+  claim every method { @newest_version >= old @newest_version }
 
 pub data Report<K> {
   // The keys that this call parked, or retried and had to leave parked.
@@ -41,6 +45,9 @@ pub fn Model.new(
   take key_of: KeyOf<Event, K>,
   take fold: Fold<Event, Row>,
 ) -> Model<Event, K, Row> {
+  claim result.live.is_made_with(1, old key_of, old fold) and result.live.position == 0
+  claim result.next is none
+
   Model { live: View.new(1, key_of, fold) }
 }
 
@@ -75,6 +82,14 @@ pub fn Model.apply(edit self, batch: Batch<Event>) -> Report<K> fails Behind {
   claim if fails { identical(self, old self) } else { @live.position >= batch.end() }
   claim if succeeds { @live.has_taken_batch(batch, old @live.position) }
 
+  // Each version keeps its functions, and only the rebuild can replace the live one.
+  claim if succeeds and result.took_over {
+    old @next is some(next) and @live.is_made_like(next) and @next is none
+  } else {
+    @live.is_made_like(old @live)
+      and if old @next is some(was) { @next is some(next) and next.is_made_like(was) }
+  }
+
   if not @live.can_take(batch) { fail Behind { position: @live.position } }
 
   var parked = @live.advance(batch)
@@ -89,6 +104,23 @@ pub fn Model.apply(edit self, batch: Batch<Event>) -> Report<K> fails Behind {
 // for an old one can't end up in the one that replaced it.
 pub fn Model.retry(edit self, version: Version, take fold: Fold<Event, Row>) -> Report<K>
     fails NoSuchVersion {
+  claim succeeds == (version == old @live.version or version == (old @next)?.version)
+  claim if fails { identical(self, old self) }
+
+  // The version that's named gets the fold, and the other is left alone.
+  claim if succeeds and version == old @live.version {
+    @live.is_mended(old @live, old fold) and identical(@next, old @next)
+      or (result.took_over and identical(some(@live), old @next))
+  }
+
+  claim if succeeds and old @next is some(was) and version == was.version {
+    if result.took_over {
+      @live.is_mended(was, old fold)
+    } else {
+      identical(@live, old @live) and @next is some(next) and next.is_mended(was, old fold)
+    }
+  }
+
   var parked = List<Parked<K>>()
   if version == @live.version {
     parked = @live.retry(fold)
@@ -107,6 +139,11 @@ pub fn Model.rebuild(
   take key_of: KeyOf<Event, K>,
   take fold: Fold<Event, Row>,
 ) -> ignorable Version {
+  claim identical(@live, old @live) and result > old @newest_version
+  claim @next is some(next)
+    and next.is_made_with(result, old key_of, old fold)
+    and next.position == 0
+
   @newest_version = @newest_version.checked_add(1) else panic("no model is rebuilt 2^63 times")
   @next = View.new(@newest_version, key_of, fold)
   @blocker = none
@@ -114,6 +151,8 @@ pub fn Model.rebuild(
 }
 
 pub fn Model.cancel_rebuild(edit self) {
+  claim identical(@live, old @live) and @next is none
+
   @next = none
   @blocker = none
 }

@@ -49,6 +49,12 @@ pub type View<Event: Owned + Copy, K: Key + Owned + Copy, Row: Owned + Copy> {
   }
   // The history only grows, so that its claims cover all that this view has ever applied.
   claim every method { (old @folded.history).is_prefix_of(@folded.history) }
+  // Each event is applied by the fold that the view has at the time.
+  claim every method {
+    every past in @folded.history[(old @folded.history).size..] {
+      identical(past.fold, @folded.fold)
+    }
+  }
   // A parked event stays parked until it's applied.
   claim every method { @keeps_held_of(old self) }
   // An event that has been taken is never forgotten or swapped for another.
@@ -145,6 +151,7 @@ internal fn View.can_take(self, batch: Batch<Event>) -> Bool { batch.after <= @p
 // parked.
 internal fn View.advance(edit self, batch: Batch<Event>) -> List<Parked<K>> {
   require @can_take(batch)
+  claim @is_made_like(old self)
   claim @position == max(old @position, batch.end())
 
   // It takes the batch's new events, and no others.
@@ -207,6 +214,8 @@ fn View.take_next(edit self, numbered: Numbered<Event>) -> Parked<K>? {
 // Carries on with another fold, which first gets each parked key's events. Returns the keys that
 // are still parked.
 internal fn View.retry(edit self, take fold: Fold<Event, Row>) -> List<Parked<K>> {
+  claim @is_mended(old self, old fold) and @position == old @position
+
   @folded.replace_fold(fold)
   for key in @backlogs.keys() {
     while @retry_oldest(key) { decreases @held.size }
@@ -233,6 +242,29 @@ fn View.retry_oldest(edit self, key: K) -> Bool {
 // Whether the write with this number is visible, for claims.
 internal spec fn View.shows(self, number: Int) -> Bool {
   number <= @position and not @held.has(number) and not covers(@skipped.list, number)
+}
+
+internal spec fn View.is_made_with(
+  self,
+  version: Int,
+  key_of: read KeyOf<Event, K>,
+  fold: read Fold<Event, Row>,
+) -> Bool {
+  @version == version and identical(@key_of, key_of) and identical(@folded.fold, fold)
+}
+
+// Whether this is the same version as the other, with the same key function and fold.
+internal spec fn View.is_made_like(self, other: View<Event, K, Row>) -> Bool {
+  @is_made_with(other.version, other.key_of, other.folded.fold)
+}
+
+// Whether this is the same version as the other, but with this fold.
+internal spec fn View.is_mended(
+  self,
+  other: View<Event, K, Row>,
+  fold: read Fold<Event, Row>,
+) -> Bool {
+  @is_made_with(other.version, other.key_of, fold)
 }
 
 spec fn View.has_taken(self, number: Int, event: Event, key: K?) -> Bool {
