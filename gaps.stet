@@ -50,9 +50,10 @@ pub fn Gaps.has(self, number: Int) -> Bool {
 
 // Returns the lowest number that's in these gaps and not in the others.
 pub fn Gaps.first_outside(self, others: Gaps) -> Number? {
-  claim if result is none {
-    every number: Int {
-      if covers(@list, number) { covers(others.list, number) }
+  claim if result is some(first) { covers(@list, first) and not covers(others.list, first) }
+  claim every number: Int {
+    if covers(@list, number) and not covers(others.list, number) {
+      result is some(first) and first <= number
     }
   }
 

@@ -16,6 +16,10 @@ pub type Model<Event: Owned + Copy, K: Key + Owned + Copy, Row: Owned + Copy> {
   // takeover, after which `live` is the rebuild.
   claim every method { @live.has_all_of(old @live) }
   claim if @next is some(next) { next.position <= @live.position }
+  // A blocker is the first event that a rebuild which has caught up really lacks.
+  claim if @blocker is some(number) {
+    @next is some(next) and next.position == @live.position and next.first_lacks(@live, number)
+  }
   // A version's number is never used again.
   claim @live.version <= @newest_version
   claim if @next is some(next) { @live.version < next.version == @newest_version }
@@ -82,6 +86,13 @@ pub fn Model.apply(edit self, batch: Batch<Event>) -> Report<K> fails Behind {
   claim if fails { identical(self, old self) } else { @live.position >= batch.end() }
   claim if succeeds { @live.has_taken_batch(batch, old @live.position) }
 
+  claim if succeeds and old @next is some(was) and not result.took_over {
+    @next?.position
+      == if batch.after <= was.position { max(was.position, batch.end()) } else { was.position }
+  }
+
+  claim if succeeds { @is_settled() }
+
   // Each version keeps its functions, and only the rebuild can replace the live one.
   claim if succeeds and result.took_over {
     old @next is some(next) and @live.is_made_like(next) and @next is none
@@ -105,7 +116,7 @@ pub fn Model.apply(edit self, batch: Batch<Event>) -> Report<K> fails Behind {
 pub fn Model.retry(edit self, version: Version, take fold: Fold<Event, Row>) -> Report<K>
     fails NoSuchVersion {
   claim succeeds == (version == old @live.version or version == (old @next)?.version)
-  claim if fails { identical(self, old self) }
+  claim if fails { identical(self, old self) } else { @is_settled() }
 
   // The version that's named gets the fold, and the other is left alone.
   claim if succeeds and version == old @live.version {
@@ -130,6 +141,8 @@ pub fn Model.retry(edit self, version: Version, take fold: Fold<Event, Row>) -> 
     fail NoSuchVersion { version }
   }
 
+  // The retry may have applied the event that was in the way.
+  @blocker = none
   Report { parked, took_over: @take_over_if_ready() }
 }
 
@@ -166,4 +179,9 @@ fn Model.take_over_if_ready(edit self) -> Bool {
 
   @live = @next.take() else panic("the rebuild was just seen")
   true
+}
+
+// A rebuild that hasn't taken over is either behind or blocked.
+spec fn Model.is_settled(self) -> Bool {
+  if @next is some(next) { next.position < @live.position or @blocker is not none } else { true }
 }

@@ -137,7 +137,7 @@ pub fn View.parked(self) -> List<Parked<K>> {
 // there and parked here, or one that arrived there and was skipped here.
 internal fn View.first_setback(self, live: View<Event, K, Row>) -> Number? {
   require @position == live.position
-  claim if result is none { @has_all_of(live) }
+  claim if result is some(number) { @first_lacks(live, number) } else { @has_all_of(live) }
 
   var setbacks = @held.keys().filter(number => live.visibility(number) == :visible)
   if @skipped.first_outside(live.skipped) is some(number) { setbacks.push(number) }
@@ -153,6 +153,11 @@ internal fn View.advance(edit self, batch: Batch<Event>) -> List<Parked<K>> {
   require @can_take(batch)
   claim @is_made_like(old self)
   claim @position == max(old @position, batch.end())
+
+  // What became of the earlier numbers doesn't change.
+  claim every number in 1..=old @position {
+    @shows(number) == (old self).shows(number) and @taken.has(number) == (old @taken).has(number)
+  }
 
   // It takes the batch's new events, and no others.
   claim every numbered in batch.events {
@@ -281,13 +286,19 @@ internal spec fn View.has_folded(self, number: Int) -> Bool {
 // Returns the row that the fold returned for the latest event that was applied to this key.
 internal spec fn View.row_of(self, key: K) -> Row? { row_after(@folded.history, key) }
 
-// Whether this view shows every write that the other does, and has taken every one that's parked
-// there.
+// Whether the other view shows this write and this one doesn't, or has taken it and this one
+// hasn't.
+spec fn View.lacks(self, other: View<Event, K, Row>, number: Int) -> Bool {
+  (other.shows(number) and not @shows(number))
+    or (other.taken.has(number) and not @taken.has(number))
+}
+
 internal spec fn View.has_all_of(self, other: View<Event, K, Row>) -> Bool {
-  every number: Number {
-    (if other.shows(number) { @shows(number) })
-      and (if other.taken.has(number) { @taken.has(number) })
-  }
+  every number: Number { not @lacks(other, number) }
+}
+
+internal spec fn View.first_lacks(self, other: View<Event, K, Row>, first: Int) -> Bool {
+  @lacks(other, first) and every number in 1..first { not @lacks(other, number) }
 }
 
 // Whether this view has taken each of the batch's events that's beyond `after`.
