@@ -104,3 +104,10 @@ pub spec fn row_after<Event: Owned + Copy, K: Key + Owned + Copy, Row: Owned + C
   last = history.last() else return none
   if last.key == key { last.after } else { row_after(history[..history.size - 1], key) }
 }
+
+// Returns the fold's reason for rejecting this event now, if it would. Only claims call this, but
+// it isn't a spec function, since those have to return and a user's fold may not.
+pub fn Rows.rejection(self, key: K, event: Event) -> Text? {
+  _ = @fold(@by_key.get(key), event) catch Rejected { reason } { return reason }
+  none
+}

@@ -221,17 +221,43 @@ fn View.take_next(edit self, numbered: Numbered<Event>) -> Parked<K>? {
 internal fn View.retry(edit self, take fold: Fold<Event, Row>) -> List<Parked<K>> {
   claim @is_mended(old self, old fold) and @position == old @position
 
+  // It applies all that it can: a key only stays parked on an event that the new fold rejects.
+  claim every key, backlog in @backlogs {
+    @folded.rejection(key, backlog.events[0].event) == backlog.reason
+  }
+
   @folded.replace_fold(fold)
-  for key in @backlogs.keys() {
-    while @retry_oldest(key) { decreases @held.size }
+  keys = @backlogs.keys()
+  for at, key in keys {
+    invariant @keeps_held_of(old self)
+    invariant every other, backlog in @backlogs {
+      keys[at..].has(other) or @folded.rejection(other, backlog.events[0].event) == backlog.reason
+    }
+
+    @retry_key(key)
   }
 
   @parked()
 }
 
+fn View.retry_key(edit self, key: K) {
+  claim if @backlogs.get(key) is some(backlog) {
+    @folded.rejection(key, backlog.events[0].event) == backlog.reason
+  }
+
+  claim @changes_only(key, old self)
+
+  while @retry_oldest(key) { decreases @held.size }
+}
+
 // Tries the event that a key is parked on. Returns false if it fails, or the key isn't parked.
 fn View.retry_oldest(edit self, key: K) -> Bool {
   claim if result { @held.size < old @held.size }
+  claim if not result and @backlogs.get(key) is some(backlog) {
+    @folded.rejection(key, backlog.events[0].event) == backlog.reason
+  }
+
+  claim @changes_only(key, old self)
 
   edit backlog = @backlogs.get(key) else return false
   @folded.apply(key, backlog.events[0]) catch Rejected { reason } {
@@ -312,4 +338,12 @@ internal spec fn View.has_taken_batch(self, batch: Batch<Event>, after: Int) -> 
 
 spec fn View.keeps_held_of(self, earlier: View<Event, K, Row>) -> Bool {
   every number, key in earlier.held { @held.get(number) == key or @folded.has_applied(key, number) }
+}
+
+spec fn View.changes_only(self, key: K, earlier: View<Event, K, Row>) -> Bool {
+  @is_made_like(earlier) and every other: K {
+    other == key
+      or (identical(@backlogs.get(other), earlier.backlogs.get(other))
+        and identical(@folded.by_key.get(other), earlier.folded.by_key.get(other)))
+  }
 }
