@@ -20,6 +20,12 @@ pub type Feed<Event: Owned + Copy> {
   claim @waiting.is_valid()
   claim every entry in @waiting.entries() { entry.key > @position }
   claim every gap in @given_up.list { gap.last < @position }
+  // A sighting is of an event that's still waiting, and the latest is of the highest.
+  claim every sighting in @sightings.items() { @waiting.has(sighting.highest) }
+  claim is_rising(@sightings.items())
+  claim @highest == (@sightings.last()?.highest else @position)
+  claim every entry in @waiting.entries() { entry.key <= @highest }
+  claim every method { @patience == old @patience }
 
 // Every gap below `highest` has been known of since the time `at`, or longer.
 data Sighting { highest: Position, at: MonotonicTime }
@@ -40,7 +46,11 @@ pub Missing is Shown {
   fn text(self) -> Text { "event {@number} is missing from the replay" }
 }
 
-pub fn Feed.new(patience: Duration) -> Feed<Event> { Feed { patience } }
+pub fn Feed.new(patience: Duration) -> Feed<Event> {
+  claim result.patience == patience and result.position == 0 and result.highest == 0
+
+  Feed { patience }
+}
 
 // Takes events in any order, and releases those whose turn has come. A repeated number is ignored.
 // Gaps are only given up on here, so call it from time to time even if there are no events.
@@ -68,6 +78,20 @@ pub fn Feed.receive(edit self, events: [Numbered<Event>], now: MonotonicTime) ->
       or (sighting.at == now and has_number(events, sighting.highest))
   }
 
+  // Nor is it waited on for longer, unless the time goes backward. A sighting stays until the feed
+  // has passed it, and none that's left is due.
+  claim every sighting in (old @sightings).items() {
+    sighting.highest <= @position or @sightings.items().has(sighting)
+  }
+
+  claim if (old self).is_timed_in_order(now) {
+    @is_timed_in_order(now)
+      and every sighting in @sightings.items() { now - sighting.at < @patience }
+  }
+
+  claim every numbered in events { numbered.number <= @highest }
+  claim @highest == old @highest or (@highest > old @highest and has_number(events, @highest))
+
   // No event that came in time is dropped, or kept waiting once its turn has come.
   claim every entry in @waiting.entries() { entry.key > @position + 1 }
   claim every number: Int {
@@ -90,29 +114,8 @@ pub fn Feed.receive(edit self, events: [Numbered<Event>], now: MonotonicTime) ->
 
   // The new events go in first, so that a gap which they fill isn't given up on.
   @hold(events, now)
-  overdue = @overdue_below(now)
-
-  var batch = Batch<Event>.new(@position), gaps = List<Gap>()
-  while @waiting.first()?.key is some(number) {
-    decreases @waiting.size
-    invariant batch.end() == @position
-    invariant every gap in gaps { gap.last < overdue }
-
-    if Gap.between(@position, number) is some(gap) {
-      if number > overdue { break }
-      @given_up.push(gap)
-      gaps.push(gap)
-    }
-
-    entry = @waiting.pop_first() else panic("the first entry was just seen")
-    batch.push(Numbered { number, event: entry.value })
-    @position = number
-  }
-
-  while @sightings.first() is some(oldest) and oldest.highest <= @position {
-    @sightings.pop_front()
-  }
-
+  prove if (old self).is_timed_in_order(now) { @is_timed_in_order(now) }
+  (batch, gaps) = @release(@overdue_below(now))
   Received { batch, gaps, late }
 }
 
@@ -139,6 +142,15 @@ pub fn Feed.replay(self, after: Position, events: [Numbered<Event>]) -> Batch<Ev
 
   claim if succeeds {
     every numbered in result.events { is_first_in(events, numbered) }
+  }
+
+  // It's only refused for a released event that the page skips, or that an empty page owes.
+  claim if fails Missing { number } {
+    after < number <= @position
+      and not covers(@given_up.list, number)
+      and not has_number(events, number)
+      and ((any later in events { number < later.number <= @position })
+        or every other in events { not (after < other.number <= @position) })
   }
 
   claim if succeeds { result.after == after }
@@ -175,8 +187,23 @@ pub fn Feed.replay(self, after: Position, events: [Numbered<Event>]) -> Batch<Ev
 
 // Returns the gaps that are still being waited on, in order.
 pub fn Feed.open_gaps(self) -> List<Gap> {
+  claim every number: Int {
+    covers(result, number) == (@position < number < @highest and not @waiting.has(number))
+  }
+
   var gaps = List<Gap>(), previous = @position
-  for (number, _) in @waiting.pairs() {
+  for entry in @waiting.iter() {
+    invariant previous == @position or @waiting.has(previous)
+    invariant every other in @waiting.entries() {
+      other.key <= previous or any left in _rest.entries() { left.key == other.key }
+    }
+
+    invariant every left in _rest.entries() { left.key > previous }
+    invariant every each: Int {
+      covers(gaps, each) == (@position < each < previous and not @waiting.has(each))
+    }
+
+    number = entry.key
     if Gap.between(previous, number) is some(gap) { gaps.push(gap) }
     previous = number
   }
@@ -188,6 +215,25 @@ pub fn Feed.open_gaps(self) -> List<Gap> {
 pub fn Feed.gaps_given_up(self) -> [Gap] { @given_up.list }
 
 fn Feed.hold(edit self, events: [Numbered<Event>], now: MonotonicTime) {
+  claim @position == old @position and identical(@given_up, old @given_up)
+  claim every number: Int {
+    @waiting.has(number)
+      == ((old @waiting).has(number) or (number > @position and has_number(events, number)))
+  }
+
+  claim every entry in @waiting.entries() {
+    (old self).would_keep(events, Numbered { number: entry.key, event: entry.value })
+  }
+
+  claim every numbered in events { numbered.number <= @highest }
+  claim if @highest == old @highest {
+    identical(@sightings, old @sightings)
+  } else {
+    @highest > old @highest
+      and has_number(events, @highest)
+      and @sightings.items() == (old @sightings).items() + [Sighting { highest: @highest, at: now }]
+  }
+
   var highest = @highest
   for at, Numbered { number, event } in events {
     invariant highest == @highest or has_number(events[..at], highest)
@@ -200,10 +246,93 @@ fn Feed.hold(edit self, events: [Numbered<Event>], now: MonotonicTime) {
   @highest = highest
 }
 
+// Releases each event whose turn has come, and gives up on the gaps that are below `overdue`.
+fn Feed.release(edit self, overdue: Position) -> (Batch<Event>, List<Gap>) {
+  spec released = result.0
+  spec given_up = result.1
+
+  claim released.after == old @position and released.end() == @position
+  claim every number: Int {
+    covers(given_up, number)
+      == (old @position < number <= @position and not has_number(released.events, number))
+  }
+
+  claim @given_up.list == old @given_up.list + given_up and @highest == old @highest
+  claim every gap in given_up { gap.last < overdue }
+  claim every entry in @waiting.entries() { entry.key > @position + 1 and entry.key > overdue }
+
+  // The events that were waiting are split between the batch and those that still wait.
+  claim every numbered in released.events {
+    identical((old @waiting).get(numbered.number), some(numbered.event))
+  }
+
+  claim every number: Int {
+    if number > @position {
+      identical(@waiting.get(number), (old @waiting).get(number))
+    } else if (old @waiting).has(number) {
+      has_number(released.events, number)
+    }
+  }
+
+  // It forgets just the sightings that the feed has passed.
+  claim keeps_beyond(@sightings.items(), (old @sightings).items(), @position)
+
+  var batch = Batch<Event>.new(@position), gaps = List<Gap>()
+  while @waiting.first()?.key is some(number) {
+    decreases @waiting.size
+    invariant batch.end() == @position
+    invariant every sighting in @sightings.items() {
+      sighting.highest <= @position or @waiting.has(sighting.highest)
+    }
+
+    invariant every gap in gaps { gap.last < overdue }
+
+    if Gap.between(@position, number) is some(gap) {
+      if number > overdue { break }
+      @given_up.push(gap)
+      gaps.push(gap)
+    }
+
+    entry = @waiting.pop_first() else panic("the first entry was just seen")
+    batch.push(Numbered { number, event: entry.value })
+    @position = number
+  }
+
+  forget_passed(edit @sightings, @position)
+  (batch, gaps)
+}
+
+fn forget_passed(edit sightings: Deque<Sighting>, position: Position) {
+  proved require is_rising(sightings.items())
+
+  spec all = (old sightings).items()
+
+  claim keeps_beyond(sightings.items(), all, position) and is_rising(sightings.items())
+  claim sightings.is_empty() or sightings.last() == all.last()
+
+  while sightings.first() is some(oldest) and oldest.highest <= position {
+    decreases sightings.size
+    invariant sightings.size <= all.size and sightings.items() == all[all.size - sightings.size..]
+    invariant every at in 0..all.size - sightings.size { all[at].highest <= position }
+
+    sightings.pop_front()
+  }
+
+  prove every at in all.size - sightings.size..all.size {
+    all[at].highest > position and sightings[at - (all.size - sightings.size)] == all[at]
+  }
+}
+
 // Returns the number below which every gap has had its full wait.
 fn Feed.overdue_below(self, now: MonotonicTime) -> Position {
   claim result == 0 or any sighting in @sightings.items() {
     sighting.highest == result and now - sighting.at >= @patience
+  }
+
+  claim if @is_timed_in_order(now) {
+    every sighting in @sightings.items() {
+      sighting.highest <= result or now - sighting.at < @patience
+    }
   }
 
   var overdue = 0
@@ -228,4 +357,25 @@ spec fn Feed.would_keep(self, events: [Numbered<Event>], numbered: Numbered<Even
     some(event) => identical(event, numbered.event)
     none => is_first_in(events, numbered)
   }
+}
+
+// Whether the time has never gone backward, from the oldest sighting to now.
+spec fn Feed.is_timed_in_order(self, now: MonotonicTime) -> Bool {
+  every later in @sightings.items() {
+    later.at <= now and every earlier in @sightings.items() {
+      if earlier.highest < later.highest { earlier.at <= later.at }
+    }
+  }
+}
+
+spec fn is_rising(sightings: [Sighting]) -> Bool {
+  every j in 0..sightings.size {
+    every i in 0..j { sightings[i].highest < sightings[j].highest }
+  }
+}
+
+// Whether `kept` has just those of the sightings that are beyond this position.
+spec fn keeps_beyond(kept: [Sighting], all: [Sighting], position: Int) -> Bool {
+  (every sighting in kept { sighting.highest > position and all.has(sighting) })
+    and every sighting in all { sighting.highest <= position or kept.has(sighting) }
 }
