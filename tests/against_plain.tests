@@ -1,10 +1,19 @@
 // Runs the package and the plain versions side by side, through random histories.
 import random { Rng }
-import readmodel { Batch, Behind, Feed, Gap, Missing, Model, Numbered, Rejected, Report, View }
-import ./plain { Job, PlainFeed, PlainModel, PlainView, Rules }
+import readmodel {
+  Batch, Behind, Feed, Gap, Missing, Model, Numbered, Parked, Rejected, Report, View,
+}
+import ./plain { Job, PlainFeed, PlainModel, PlainView, Rules, too_hard }
 
-const log_size = 40
-const most_keys = 4
+// How large a history is. `most_sent` limits each delivery, and a replay's page is about twice
+// that.
+data Shape { log_size: Int, most_keys: Int, most_sent: Int, steps: Int }
+
+// In the first, many small steps overlap. In the second, one call deals with many keys and gaps.
+const shapes = [
+  Shape { log_size: 40, most_keys: 4, most_sent: 4, steps: 120 },
+  Shape { log_size: 240, most_keys: 24, most_sent: 120, steps: 30 },
+]
 
 fn key_of(job: Job, key_count: Int) -> Int? {
   if job.owner == 0 { none } else { job.owner % key_count }
@@ -12,7 +21,7 @@ fn key_of(job: Job, key_count: Int) -> Int? {
 
 // A row lists the numbers that were applied to it, so it shows any repeat or change of order.
 fn fold(row: List<Int>?, job: Job, skill: Int) -> List<Int>? {
-  if job.difficulty > skill { fail Rejected { reason: "too hard" } }
+  if job.difficulty > skill { fail Rejected { reason: too_hard(job, skill) } }
   (row else []) + [job.number]
 }
 
@@ -21,6 +30,7 @@ fn numbers_in(gaps: [Gap]) -> List<Int> {
 }
 
 type Trial {
+  shape: Shape,
   rng: Rng,
   log: List<Job>,
   second: Int = 0,
@@ -32,20 +42,26 @@ type Trial {
   batches: List<Batch<Job>> = [],
 }
 
-fn Trial.new(seed: u64) -> Trial {
+fn Trial.new(seed: u64, shape: Shape) -> Trial {
   var rng = random.new(seed)
   patience = rng.below(4)
-  log = List.filled_by(log_size, at => {
-    Job { number: at + 1, owner: rng.below(5), difficulty: max(rng.below(14) - 11, 0) }
+  rules = Rules { key_count: shape.most_keys - 1, skill: 1 }
+  log = List.filled_by(shape.log_size, at => {
+    Job {
+      number: at + 1,
+      owner: rng.below(shape.most_keys + 1),
+      difficulty: max(rng.below(14) - 11, 0),
+    }
   })
 
   Trial {
+    shape,
     rng,
     log,
     feed: Feed.new(1s * patience),
-    model: Model.new(key_of(_, 3), fold(_, _, 1)),
+    model: Model.new(key_of(_, rules.key_count), fold(_, _, rules.skill)),
     plain_feed: PlainFeed { patience },
-    plain: PlainModel { live: PlainView { version: 1, rules: Rules { key_count: 3, skill: 1 } } },
+    plain: PlainModel { live: PlainView { version: 1, rules } },
   }
 }
 
@@ -67,11 +83,12 @@ fn Trial.step(edit self) {
   }
 }
 
-// Sends a few numbers from around the feed's position. Now and then the model misses the batch.
+// Sends some numbers from around the feed's position. Now and then the model misses the batch.
 fn Trial.receive(edit self) {
   @second += @rng.below(2)
-  nearby = List.filled_by(@rng.below(5), _ => @feed.position - 2 + @rng.below(8))
-  numbers = nearby.filter(number => 1 <= number <= log_size)
+  most = @shape.most_sent
+  nearby = List.filled_by(@rng.below(most + 1), _ => @feed.position - 2 + @rng.below(most + 4))
+  numbers = nearby.filter(number => 1 <= number <= @log.size)
   late = numbers.filter(number => @plain_feed.given_up.has(number))
   given_up_before = @plain_feed.given_up.size
 
@@ -95,8 +112,8 @@ fn Trial.replay(edit self) {
   after = @model.replay_position()
   expect after == (@plain.next?.position else @plain.live.position)
   var page = List<Int>()
-  for job in @log[after..].first_items(@rng.below(12)) {
-    one_in = if @plain_feed.given_up.has(job.number) { 2 } else { 30 }
+  for job in @log[after..].first_items(@rng.below(2 * @shape.most_sent + 4)) {
+    one_in = if @plain_feed.given_up.has(job.number) { 2 } else { 7 * @shape.most_sent + 2 }
     if @rng.below(one_in) != 0 { page.push(job.number) }
   }
 
@@ -128,74 +145,76 @@ fn Trial.apply(edit self, batch: Batch<Job>) {
   @expect_report(@model.apply(batch), parked)
 }
 
-// Applies jobs, and returns the version and the number for each key that they parked.
-fn newly_parked(edit view: PlainView, after: Int, jobs: [Job]) -> List<(Int, Int)> {
+// Applies jobs, and returns the keys that they parked.
+fn newly_parked(edit view: PlainView, after: Int, jobs: [Job]) -> List<Parked<Int>> {
   before = view.stuck_on()
   view.apply(after, jobs)
-  view.stuck_on().filter(number => not before.has(number)).map(number => (view.version, number))
+  view.stuck_on().filter(each => not before.has(each))
 }
 
 fn Trial.retry(edit self) {
   skill = @rng.below(3)
   edit view = if @rng.below(3) > 0 and edit @plain.next is some(next) { next } else { @plain.live }
   view.retry(skill)
-  parked = view.stuck_on().map(number => (view.version, number))
+  parked = view.stuck_on()
   @expect_report(@model.retry(view.version, fold(_, _, skill)), parked)
 }
 
 fn Trial.rebuild(edit self) {
-  rules = Rules { key_count: 1 + @rng.below(most_keys), skill: @rng.below(3) }
+  rules = Rules { key_count: 1 + @rng.below(@shape.most_keys), skill: @rng.below(3) }
   version = @model.rebuild(key_of(_, rules.key_count), fold(_, _, rules.skill))
   expect version > (@plain.next?.version else @plain.live.version)
   @plain = PlainModel { live: @plain.live, next: PlainView { version, rules } }
 }
 
-fn Trial.expect_report(edit self, report: Report<Int>, parked: [(Int, Int)]) {
-  expect report.parked.map(each => (Int(each.version), Int(each.number))) == parked
+fn Trial.expect_report(edit self, report: Report<Int>, parked: [Parked<Int>]) {
+  expect report.parked == parked
   expect report.took_over == @plain.settle()
 }
 
-fn expect_same(view: View<Job, Int, List<Int>>, plain: PlainView) {
+fn expect_same(view: View<Job, Int, List<Int>>, plain: PlainView, shape: Shape) {
   expect view.version == plain.version and view.position == plain.position
   expect view.rows() == plain.rows()
-  expect view.parked().map(each => Int(each.number)) == plain.stuck_on()
-  for key in 0..most_keys {
+  expect view.parked() == plain.stuck_on()
+  for key in 0..shape.most_keys {
     expect view.is_parked(key) == plain.parked.any(job => plain.key(job) == key)
   }
 
-  for number in 1..=log_size { expect view.visibility(number) == plain.visibility(number) }
+  for number in 1..=shape.log_size { expect view.visibility(number) == plain.visibility(number) }
 }
 
 // A reader's calls answer from the live version, whatever state a rebuild is in.
-fn expect_reads(model: Model<Job, Int, List<Int>>, live: PlainView) {
+fn expect_reads(model: Model<Job, Int, List<Int>>, live: PlainView, shape: Shape) {
   rows = live.rows()
-  for key in 0..most_keys { expect model.get(key) == rows.get(key) }
-  for number in 1..=log_size {
+  for key in 0..shape.most_keys { expect model.get(key) == rows.get(key) }
+  for number in 1..=shape.log_size {
     expect model.visibility(number) == live.visibility(number)
     expect model.is_visible(number) == (live.visibility(number) == :visible)
   }
 }
 
 test "a feed and a model agree with the plain versions" (seed: u64) {
-  var trial = Trial.new(seed)
-  for _ in 0..120 {
+  shape = each(shapes)
+  var trial = Trial.new(seed, shape)
+  for _ in 0..shape.steps {
     trial.step()
-    expect_same(trial.model.live, trial.plain.live)
-    expect_reads(trial.model, trial.plain.live)
+    expect_same(trial.model.live, trial.plain.live, shape)
+    expect_reads(trial.model, trial.plain.live, shape)
     expect trial.model.blocker == trial.plain.blocker
     expect trial.model.next?.version == trial.plain.next?.version
     if (trial.model.next, trial.plain.next) is (some(next), some(plain)) {
-      expect_same(next, plain)
+      expect_same(next, plain, shape)
     }
   }
 }
 
 // This looks only at what a reader gets, so it doesn't share a mistake with the plain versions.
 test "a reader never sees a write twice, out of order, too soon or vanish" (seed: u64) {
-  var trial = Trial.new(seed), seen = List<Int>()
-  for _ in 0..120 {
+  shape = each(shapes)
+  var trial = Trial.new(seed, shape), seen = List<Int>()
+  for _ in 0..shape.steps {
     trial.step()
-    rows = List.filled_by(most_keys, key => trial.model.get(key) else [])
+    rows = List.filled_by(shape.most_keys, key => trial.model.get(key) else [])
     expect rows.all(row => row.is_sorted())
 
     in_rows = rows.flat_map(row => row).sorted()

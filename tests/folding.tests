@@ -36,6 +36,20 @@ test "a fold that returns none removes the row" {
   expect balances.live.rows().is_empty()
 }
 
+test "removing a row leaves the others, and its key starts again from no row" {
+  var feed = hasty_feed(), balances = Balances.new(account_of, add_up)
+  log = [
+    pay(1, "ann", 5),
+    pay(2, "bo", 6),
+    pay(3, "cy", 7),
+    Numbered<Event> { number: 4, event: :close("ann") },
+  ]
+  _ = balances.apply(release(edit feed, log))
+  expect balances.live.rows() == Map.of_pairs([("bo", 6), ("cy", 7)]) and balances.is_visible(4)
+  _ = balances.apply(release(edit feed, [pay(5, "ann", 1)]))
+  expect balances.get("ann") == 1
+}
+
 test "a write is pending until its batch is applied, and one in a gap is skipped" {
   var feed = hasty_feed(), balances = Balances.new(account_of, add_up)
   batch = release(edit feed, [pay(1, "ann", 5), Numbered { number: 3, event: :audit }])

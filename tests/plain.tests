@@ -1,12 +1,14 @@
 // Slow and obvious versions of a feed and a model, which deal with one number at a time. They call
 // nothing of the package's.
-import readmodel { Visibility }
+import readmodel { Parked, Visibility }
 
 // In these tests an event fails unless the fold's skill is at least its difficulty.
 pub data Job { number: Int, owner: Int, difficulty: Int }
 
 // How a version treats jobs. It spreads them over `key_count` keys, and ignores those of owner 0.
 pub data Rules { key_count: Int, skill: Int }
+
+pub fn too_hard(job: Job, skill: Int) -> Text { "job {job.number} is too hard for skill {skill}" }
 
 pub data PlainFeed {
   patience: Int,
@@ -87,12 +89,20 @@ pub fn PlainView.visibility(self, number: Int) -> Visibility {
   if @parked.any(job => job.number == number) { :parked } else { :visible }
 }
 
-// Returns the number that each parked key is stuck on.
-pub fn PlainView.stuck_on(self) -> List<Int> {
+// Returns the job that each parked key is stuck on.
+pub fn PlainView.stuck_on(self) -> List<Parked<Int>> {
   firsts = @parked.filter(
     job => not @parked.any(other => @key(other) == @key(job) and other.number < job.number)
   )
-  firsts.map(job => job.number)
+
+  firsts.map(job => {
+    Parked {
+      version: @version,
+      key: @key(job),
+      number: job.number,
+      reason: too_hard(job, @rules.skill),
+    }
+  })
 }
 
 pub data PlainModel { live: PlainView, next: PlainView? = none, blocker: Int? = none }

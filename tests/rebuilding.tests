@@ -92,4 +92,5 @@ test "a fold for a version that was replaced or canceled is refused" {
   expect balances.retry(2, add_up) fails NoSuchVersion { version: 2 }
   expect balances.apply(feed.replay(0, log)).took_over
   expect balances.retry(1, add_up) fails NoSuchVersion { version: 1 }
+  expect balances.retry(9, add_up) fails NoSuchVersion { version: 9 }
 }
