@@ -83,8 +83,17 @@ pub fn Model.replay_position(self) -> Position { @next?.position else @live.posi
 // that it hasn't reached, and gets those events from a replay. A failure changes nothing.
 pub fn Model.apply(edit self, batch: Batch<Event>) -> Report<K> fails Behind {
   claim fails == (batch.after > old @live.position)
-  claim if fails { identical(self, old self) } else { @live.position >= batch.end() }
+  claim if fails {
+    identical(self, old self)
+  } else {
+    @live.position == max(old @live.position, batch.end())
+  }
+
+  // The live version takes the batch's new events, and so does a rebuild that has reached them.
   claim if succeeds { @live.has_taken_batch(batch, old @live.position) }
+  claim if succeeds and old @next is some(was) and batch.after <= was.position {
+    (@next else @live).has_taken_batch(batch, was.position)
+  }
 
   claim if succeeds and old @next is some(was) and not result.took_over {
     @next?.position
@@ -120,8 +129,11 @@ pub fn Model.retry(edit self, version: Version, take fold: Fold<Event, Row>) -> 
 
   // The version that's named gets the fold, and the other is left alone.
   claim if succeeds and version == old @live.version {
-    @live.is_mended(old @live, old fold) and identical(@next, old @next)
-      or (result.took_over and identical(some(@live), old @next))
+    if result.took_over {
+      identical(some(@live), old @next)
+    } else {
+      @live.is_mended(old @live, old fold) and identical(@next, old @next)
+    }
   }
 
   claim if succeeds and old @next is some(was) and version == was.version {
