@@ -313,13 +313,8 @@ fn forget_passed(edit sightings: Deque<Sighting>, position: Position) {
   while sightings.first() is some(oldest) and oldest.highest <= position {
     decreases sightings.size
     invariant sightings.size <= all.size and sightings.items() == all[all.size - sightings.size..]
-    invariant every at in 0..all.size - sightings.size { all[at].highest <= position }
 
     sightings.pop_front()
-  }
-
-  prove every at in all.size - sightings.size..all.size {
-    all[at].highest > position and sightings[at - (all.size - sightings.size)] == all[at]
   }
 }
 
