@@ -1,6 +1,8 @@
 // This file is only here for its proofs, and the package's users can't import it. Generic code is
 // proved for the types and functions that something gives it, so this gives it some.
-import ./readmodel { Batch, Feed, Missing, Model, Numbered, Position, Received, Rejected, Version }
+import ./readmodel {
+  Batch, Feed, Gap, Missing, Model, Numbered, Position, Received, Rejected, Version,
+}
 
 pub fn receive(edit feed: Feed<Int>, events: [Numbered<Int>], now: MonotonicTime) -> Received<Int> {
   feed.receive(events, now)
@@ -10,6 +12,8 @@ pub fn replay(feed: Feed<Int>, after: Position, events: [Numbered<Int>]) -> Batc
     fails Missing {
   feed.replay(after, events)
 }
+
+pub fn open_gaps(feed: Feed<Int>) -> List<Gap> { feed.open_gaps() }
 
 // These two look their answers up, so that they can stand for any key function and any fold.
 pub type KeyTable = Map<Int, Int>
