@@ -287,6 +287,27 @@ fn Feed.release(edit self, overdue: Position) -> (Batch<Event>, List<Gap>) {
 
     invariant every gap in gaps { gap.last < overdue }
 
+    // The prover can find these by itself, but that search is slow, and each importer repeats it.
+    invariant @waiting.is_valid() and @position >= old @position
+    invariant every entry in @waiting.entries() { @position < entry.key <= @highest }
+    invariant @position == old @position or (old @waiting).has(@position)
+    invariant every each: Int {
+      if each > @position {
+        identical(@waiting.get(each), (old @waiting).get(each))
+      } else if (old @waiting).has(each) {
+        has_number(batch.events, each)
+      }
+    }
+
+    invariant every numbered in batch.events {
+      identical((old @waiting).get(numbered.number), some(numbered.event))
+    }
+
+    invariant every each: Int {
+      covers(gaps, each)
+        == (old @position < each <= @position and not has_number(batch.events, each))
+    }
+
     if Gap.between(@position, number) is some(gap) {
       if number > overdue { break }
       @given_up.push(gap)
