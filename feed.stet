@@ -333,6 +333,8 @@ fn forget_passed(edit sightings: Deque<Sighting>, position: Position) {
 
   while sightings.first() is some(oldest) and oldest.highest <= position {
     decreases sightings.size
+
+    // Only the oldest are dropped, so what's left is a tail of the list, and is still in order.
     invariant sightings.size <= all.size and sightings.items() == all[all.size - sightings.size..]
 
     sightings.pop_front()
