@@ -21,7 +21,9 @@
 
 ## Other rules
 - Every key waits behind a gap, since the missing event could belong to any of them.
-- If two events have the same number, the first to arrive is used.
+- If two events have the same number, the first to arrive is used. In a replay, that's the first in
+  the page, whatever the feed released.
+- A time that goes backward can make a gap's wait longer, but never shorter.
 - An event that arrives in the very call that would give up on it is in time.
 - With a patience of 0 or less, a gap is given up on at once.
 - A late event is reported each time that it's delivered. A caller that only reads after the feed's
@@ -30,6 +32,7 @@
   model calls skipped.
 - A rebuild takes over only at the old version's position. An event that's parked in both doesn't
   stop it, but one that's parked in the old version and skipped in the rebuild does.
+- A takeover only happens in `apply` or `retry`, even if the model has no events to catch up on.
 - Starting a rebuild drops any that's under way. A version's number is never used again.
 - A retry doesn't fold again the events that were already applied. That takes a rebuild.
 - A model takes batches from one feed. Nothing checks that.

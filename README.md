@@ -88,31 +88,61 @@ demo/main.stet goes further, with two models, gaps and a retry.
 
 ## What's proved
 
-- A version of a model never applies an event twice, and applies each key's events in order.
+Of a model:
+- A version never applies an event twice, and applies each key's events in order.
 - Each event that it takes, and that has a key, is applied or parked under that key. It's parked only
   if its own fold failed or its key was already parked, and it stays so until it's applied.
-- A write that has been applied is visible, and one that's parked, skipped or not yet reached isn't.
-- A write that's visible stays visible. So a rebuild takes over only when it has applied, or has no
-  key for, every event that the old version applied.
-- Each number that the feed moves past is either released or reported in a gap, and never both. A
-  number that arrives in time is released, or waits behind a gap.
-- A gap is given up on only if a later event arrived at least `patience` before.
-- A replay leaves out no number in its range but those that were given up on.
-- No index is out of range and no event number overflows, even the largest. The count of versions is
-  checked at run time.
+- `get` returns the live version's row, and never a rebuild's. That row is what comes of folding the
+  key's applied events, one after another, each with the fold that the version had at the time.
+- A write is visible just when the live version has folded its event into that row, or has no key for
+  it. Otherwise `visibility` gives the live version's reason: pending, parked or skipped.
+- A write that's visible stays visible, and one that's parked is never dropped. So a rebuild takes
+  over only when it has applied, or has no key for, every event that the old version applied.
+- After `apply` or `retry`, a rebuild that has caught up has taken over, or else `blocker` is the
+  first event that it lacks.
+- A retry changes only the named version's fold. It leaves a key parked only on an event that the new
+  fold rejects.
+- A batch is refused just when the model has missed an earlier one, and then nothing changes.
 
-The proofs are checked for events, keys and rows that are Ints, with key functions and folds that
-look their answers up in any table (proved.stet). They follow events by number, through a record
-that's kept beside the one call of the fold.
+Of a feed:
+- Each number that it moves past is either released or reported in a gap, and never both. A number
+  that arrives in time is released, or waits behind a gap. `open_gaps()` has just the numbers that
+  are awaited.
+- The event that's released for a number is the first that came with it. In a replay, it's the page's
+  first.
+- A gap is given up on only if a later event arrived at least `patience` before. Unless the time has
+  gone backward, it's given up on in the first call after that.
+- `late` has every number that's delivered after its gap was given up on, and no other.
+- A replay has each number of the page that's in range, and leaves out no number up to its end but
+  those that were given up on. It's only refused for a released event that the page lacks.
+
+No index is out of range and no event number overflows, even the largest.
+
+### Where the proofs stop
+
+- They're checked for events, keys and rows that are Ints, with key functions and folds that look
+  their answers up in any table (proved.stet), and not for your own types. They assume that your key
+  function and your fold return or fail, and don't panic or loop forever.
+- Rows are tied to events by a record that only proofs have, which is kept beside the one call of the
+  fold (rows.stet). It's proved to hold what the fold returned.
+- The feed and the model are proved apart. Passing one's batches to the other is up to you, and
+  nothing checks that a model's batches all come from one feed.
+- A rebuild is compared with the old version by number. If your store replays a different event under
+  the same number, nothing notices.
 
 ## What's only tested
 
-- That each number keeps its own event, and that the rows hold what the fold returned.
-- That things do move on: a gap is given up on once its wait is over, a retry applies all that it
-  can, a complete replay is accepted, and a rebuild that's ready takes over.
-- What's in `late`, `open_gaps()`, the reports and `blocker`, and which reason `visibility` gives
-  for a write that isn't visible.
+- The keys and reasons in a report's `parked`, and what `parked()` and `is_parked` say.
+- What `replay_position()` and `gaps_given_up()` return, and the order of `open_gaps()`.
+- The numbers in `Behind` and `NoSuchVersion`, that `Missing` names the lowest number that's lacking,
+  and the failures' messages.
+- The speed. test/scale.stet runs a million events through each hard case, which takes about 0.1 to
+  0.3 s a case.
 
-tests/ checks those by example, and against plain versions on random histories. test/scale.stet runs
-a million events through each hard case, which takes about 0.1 to 0.3 s a case. A `Number` is
-checked at run time to be at least 1, so use `Number.of` on one from outside.
+tests/ checks the calls by example, with thousands of gaps and keys in one call, and against plain
+versions on random histories, which also look at what a reader gets.
+
+## What's checked at run time
+
+A `Number` is checked to be at least 1, so use `Number.of` on one from outside. The package panics if
+the count of versions overflows, or if an event or a rebuild that it has just seen is gone.
