@@ -35,3 +35,11 @@ END
 
 stet release
 test "$(out/main)" = "version 2 has 2.5"
+
+# A release proves each claim that it depends on again, for the program's own types, and that search
+# can fail. So whatever those types are, it has to depend on none, even for a guard.
+grep '^claims: [0-9]*, not proved here' out/main.report
+if grep -E 'that claims prove|the checker of claims' out/main.report; then
+  echo "the release depends on the package's claims"
+  exit 1
+fi
