@@ -122,7 +122,8 @@ No index is out of range and no event number overflows, even the largest.
 
 - They're checked for events, keys and rows that are Ints, with key functions and folds that look
   their answers up in any table (proved.stet), and not for your own types. They assume that your key
-  function and your fold return or fail, and don't panic or loop forever.
+  function and your fold return or fail, and don't panic or loop forever. Your release doesn't
+  prove them again, so it keeps a few guards at run time that are proved here.
 - Rows are tied to events by a record that only proofs have, which is kept beside the one call of the
   fold (rows.stet). It's proved to hold what the fold returned.
 - The feed and the model are proved apart. Passing one's batches to the other is up to you, and

@@ -1,8 +1,17 @@
 // This file is only here for its proofs, and the package's users can't import it. Generic code is
-// proved for the types and functions that something gives it, so this gives it some.
+// proved for the types and functions that something gives it, so this gives it some. It has to
+// reach every call that users can make, or that call's guards go unproved.
+
+// A panic would cost a service its read models, so every index and sum has to be proved safe. In
+// readmodel.stet, this line would have each user's release prove the claims again for its own
+// types, which can fail. So would a `proved require` on a `pub` function.
+must only panic explicitly
+
 import ./readmodel {
-  Batch, Feed, Gap, Missing, Model, Numbered, Position, Received, Rejected, Version,
+  Batch, Feed, Missing, Model, Number, Numbered, Position, Received, Rejected, Version,
 }
+
+pub fn new_feed(patience: Duration) -> Feed<Int> { Feed.new(patience) }
 
 pub fn receive(edit feed: Feed<Int>, events: [Numbered<Int>], now: MonotonicTime) -> Received<Int> {
   feed.receive(events, now)
@@ -13,7 +22,10 @@ pub fn replay(feed: Feed<Int>, after: Position, events: [Numbered<Int>]) -> Batc
   feed.replay(after, events)
 }
 
-pub fn open_gaps(feed: Feed<Int>) -> List<Gap> { feed.open_gaps() }
+pub fn read_feed(feed: Feed<Int>) {
+  _ = feed.open_gaps()
+  _ = feed.gaps_given_up()
+}
 
 // These two look their answers up, so that they can stand for any key function and any fold.
 pub type KeyTable = Map<Int, Int>
@@ -27,6 +39,14 @@ fn look_up_row(row: Int?, event: Int, rows: FoldTable) -> Int? {
 
 pub fn new_model(keys: KeyTable, rows: FoldTable) -> Model<Int, Int, Int> {
   Model.new(look_up_key(_, keys), look_up_row(_, _, rows))
+}
+
+pub fn read_model(model: Model<Int, Int, Int>, key: Int, number: Number) {
+  _ = model.get(key)
+  _ = model.is_visible(number)
+  _ = model.replay_position()
+  _ = model.live.parked()
+  _ = model.live.is_parked(key)
 }
 
 pub type Change =

@@ -6,9 +6,6 @@
 
 pub module
 
-// A panic would cost a service its read models, so every index and sum has to be proved safe.
-must only panic explicitly
-
 import ./batch
 import ./feed
 import ./gaps

@@ -29,16 +29,6 @@ pub type Rows<Event: Owned + Copy, K: Key + Owned + Copy, Row: Owned + Copy> {
   // Each event that has been folded in, in the order in which that was done.
   pub readonly history: ProofOnly<List<Applied<Event, K, Row>>> = proof_only([]),
 }
-  // No event is applied twice.
-  claim every j in 0..@history.size {
-    every i in 0..j { @history[i].number != @history[j].number }
-  }
-  // Each key's events are applied in order.
-  claim every j in 0..@history.size {
-    every i in 0..j {
-      if @history[i].key == @history[j].key { @history[i].number < @history[j].number }
-    }
-  }
   // A key's row is the one that its latest event left, and a key with no events has none.
   claim every key: K { identical(@by_key.get(key), row_after(@history, key)) }
   // Each event was folded into the row that the one before it left.
@@ -53,10 +43,6 @@ pub type Rows<Event: Owned + Copy, K: Key + Owned + Copy, Row: Owned + Copy> {
 pub fn Rows.new(take fold: Fold<Event, Row>) -> Rows<Event, K, Row> { Rows { fold } }
 
 pub fn Rows.apply(edit self, key: K, numbered: Numbered<Event>) fails Rejected {
-  proved require every past in @history {
-    past.number != numbered.number and (past.key != key or past.number < numbered.number)
-  }
-
   spec before = (old @by_key).get(key)
   spec number = numbered.number
   spec event = numbered.event

@@ -41,6 +41,16 @@ pub type View<Event: Owned + Copy, K: Key + Owned + Copy, Row: Owned + Copy> {
   // Every event that this view has taken from a batch, by number.
   taken: ProofOnly<SpecMap<Int, Taken<Event, K>>> = proof_only(SpecMap<Int, Taken<Event, K>>()),
 }
+  // No event is applied twice.
+  claim every j, later in @folded.history {
+    every i in 0..j { @folded.history[i].number != later.number }
+  }
+  // Each key's events are applied in order.
+  claim every j, later in @folded.history {
+    every i in 0..j {
+      if @folded.history[i].key == later.key { @folded.history[i].number < later.number }
+    }
+  }
   // What's visible stays visible.
   claim every method {
     every number: Number {
