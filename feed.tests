@@ -71,6 +71,14 @@ test "a time that goes backward cuts no wait short" {
   expect feed.receive([], at(14s)).gaps == []
 }
 
+test "a gap that's first seen by a call with a stale time still gets its full wait" {
+  var feed = Feed<Text>.new(5s)
+  _ = feed.receive(events([1]), at(10s))
+  _ = feed.receive(events([3]), at(4s))
+  expect feed.receive([], at(14999ms)).gaps == []
+  expect feed.receive([], at(15s)).gaps == [Gap { first: 2, last: 2 }]
+}
+
 test "the largest number leaves one gap, and no overflow" {
   var feed = Feed<Text>.new(0s)
   largest = Int.max_value()
