@@ -36,6 +36,19 @@ test "a feed releases the first event with each number, and reports every late o
   }
 }
 
+test "each gap gets just its full wait, however the times jump about" (seed: u64) {
+  var rng = random.new(seed)
+  patience = rng.below(6) - 1
+  var feed = Feed<Int>.new(1s * patience), plain = PlainFeed { patience }
+  for step in 0..30 {
+    second = step + rng.below(10)
+    events = delivery(edit rng, feed.position + 1, feed.highest + 5)
+    received = feed.receive(events, MonotonicTime.distant_past() + 1s * second)
+    expect received.batch.events.map(each => Int(each.number))
+      == plain.receive(events.map(each => Int(each.number)), second)
+  }
+}
+
 test "a replay has the page's first event with each number" (seed: u64) {
   var rng = random.new(seed), feed = Feed<Int>.new(0s)
   _ = feed.receive([Numbered { number: 50, event: 0 }], Clock.monotonic())

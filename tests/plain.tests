@@ -13,13 +13,17 @@ pub fn too_hard(job: Job, skill: Int) -> Text { "job {job.number} is too hard fo
 pub data PlainFeed {
   patience: Int,
   position: Int = 0,
+  // Every time that it has been given. The greatest is the one that counts.
+  times: List<Int> = [],
   // The second at which each number first came, if it came in time.
   arrivals: Map<Int, Int> = Map(),
   given_up: List<Int> = [],
 }
 
 // Returns the numbers that are released.
-pub fn PlainFeed.receive(edit self, numbers: [Int], now: Int) -> List<Int> {
+pub fn PlainFeed.receive(edit self, numbers: [Int], time: Int) -> List<Int> {
+  @times.push(time)
+  now = @times.max() else panic("a time was just added")
   for number in numbers {
     if number > @position and not @arrivals.has(number) { @arrivals[number] = now }
   }
