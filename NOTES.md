@@ -23,7 +23,8 @@
 - Every key waits behind a gap, since the missing event could belong to any of them.
 - If two events have the same number, the first to arrive is used. In a replay, that's the first in
   the page, whatever the feed released.
-- A time that goes backward can make a gap's wait longer, but never shorter.
+- A feed goes by the latest time that it has been given, so a time that goes backward never shortens
+  a wait. After a time in the future, no wait runs until the caller's clock has reached it.
 - An event that arrives in the very call that would give up on it is in time.
 - With a patience of 0 or less, a gap is given up on at once.
 - A late event is reported each time that it's delivered. A caller that only reads after the feed's

@@ -110,8 +110,8 @@ Of a feed:
   are awaited.
 - The event that's released for a number is the first that came with it. In a replay, it's the page's
   first.
-- A gap is given up on only if a later event arrived at least `patience` before. Unless the time has
-  gone backward, it's given up on in the first call after that.
+- A gap is given up on only if a later event arrived at least `patience` before, and in the first
+  call after that. The time of a call is the latest `now` that the feed has been given.
 - `late` has every number that's delivered after its gap was given up on, and no other.
 - A replay has each number of the page that's in range, and leaves out no number up to its end but
   those that were given up on. It's only refused for a released event that the page lacks.

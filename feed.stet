@@ -11,6 +11,8 @@ pub type Feed<Event: Owned + Copy> {
   pub readonly position: Position = 0,
   // The highest number that has arrived.
   pub readonly highest: Position = 0,
+  // The latest time that any call has given. Waits go by this, so a stale time can't shorten one.
+  time: MonotonicTime = MonotonicTime.distant_past(),
   // The events that came ahead of their turn.
   waiting: SortedMap<Int, Event> = SortedMap.new(),
   // Each rise of `highest` that's still ahead of `position`, oldest first.
@@ -23,6 +25,7 @@ pub type Feed<Event: Owned + Copy> {
   // A sighting is of an event that's still waiting, and the latest is of the highest.
   claim every sighting in @sightings.items() { @waiting.has(sighting.highest) }
   claim is_rising(@sightings.items())
+  claim every sighting in @sightings.items() { sighting.at <= @time }
   claim @highest == (@sightings.last()?.highest else @position)
   claim every entry in @waiting.entries() { entry.key <= @highest }
   claim every method { @patience == old @patience }
@@ -65,29 +68,27 @@ pub fn Feed.receive(edit self, events: [Numbered<Event>], now: MonotonicTime) ->
   }
 
   claim @given_up.list == old @given_up.list + result.gaps
+  claim @time == max(old @time, now)
 
   // A gap is given up on only if an event beyond it was sighted at least `patience` ago.
   claim every gap in result.gaps {
     @patience <= 0s or any sighting in (old @sightings).items() {
-      sighting.highest > gap.last and now - sighting.at >= @patience
+      sighting.highest > gap.last and @time - sighting.at >= @patience
     }
   }
 
   claim every sighting in @sightings.items() {
     (old @sightings).items().has(sighting)
-      or (sighting.at == now and has_number(events, sighting.highest))
+      or (sighting.at == @time and has_number(events, sighting.highest))
   }
 
-  // Nor is it waited on for longer, unless the time goes backward. A sighting stays until the feed
-  // has passed it, and none that's left is due.
+  // Nor is it waited on for longer. A sighting stays until the feed has passed it, and none that's
+  // left is due.
   claim every sighting in (old @sightings).items() {
     sighting.highest <= @position or @sightings.items().has(sighting)
   }
 
-  claim if (old self).is_timed_in_order(now) {
-    @is_timed_in_order(now)
-      and every sighting in @sightings.items() { now - sighting.at < @patience }
-  }
+  claim every sighting in @sightings.items() { @time - sighting.at < @patience }
 
   claim every numbered in events { numbered.number <= @highest }
   claim @highest == old @highest or (@highest > old @highest and has_number(events, @highest))
@@ -111,11 +112,11 @@ pub fn Feed.receive(edit self, events: [Numbered<Event>], now: MonotonicTime) ->
     == events.map(each => each.number).filter(number => covers(old @given_up.list, number))
 
   late = events.map(each => each.number).filter(number => @given_up.has(number))
+  @time = max(@time, now)
 
   // The new events go in first, so that a gap which they fill isn't given up on.
-  @hold(events, now)
-  prove if (old self).is_timed_in_order(now) { @is_timed_in_order(now) }
-  (batch, gaps) = @release(@overdue_below(now))
+  @hold(events)
+  (batch, gaps) = @release(@overdue_below())
   Received { batch, gaps, late }
 }
 
@@ -214,7 +215,7 @@ pub fn Feed.open_gaps(self) -> List<Gap> {
 // Returns every gap that has been given up on so far, in order.
 pub fn Feed.gaps_given_up(self) -> [Gap] { @given_up.list }
 
-fn Feed.hold(edit self, events: [Numbered<Event>], now: MonotonicTime) {
+fn Feed.hold(edit self, events: [Numbered<Event>]) {
   claim @position == old @position and identical(@given_up, old @given_up)
   claim every number: Int {
     @waiting.has(number)
@@ -231,7 +232,8 @@ fn Feed.hold(edit self, events: [Numbered<Event>], now: MonotonicTime) {
   } else {
     @highest > old @highest
       and has_number(events, @highest)
-      and @sightings.items() == (old @sightings).items() + [Sighting { highest: @highest, at: now }]
+      and @sightings.items()
+        == (old @sightings).items() + [Sighting { highest: @highest, at: @time }]
   }
 
   var highest = @highest
@@ -242,7 +244,7 @@ fn Feed.hold(edit self, events: [Numbered<Event>], now: MonotonicTime) {
     highest = max(highest, number)
   }
 
-  if highest > @highest { @sightings.push_back(Sighting { highest, at: now }) }
+  if highest > @highest { @sightings.push_back(Sighting { highest, at: @time }) }
   @highest = highest
 }
 
@@ -342,20 +344,18 @@ fn forget_passed(edit sightings: Deque<Sighting>, position: Position) {
 }
 
 // Returns the number below which every gap has had its full wait.
-fn Feed.overdue_below(self, now: MonotonicTime) -> Position {
+fn Feed.overdue_below(self) -> Position {
   claim result == 0 or any sighting in @sightings.items() {
-    sighting.highest == result and now - sighting.at >= @patience
+    sighting.highest == result and @time - sighting.at >= @patience
   }
 
-  claim if @is_timed_in_order(now) {
-    every sighting in @sightings.items() {
-      sighting.highest <= result or now - sighting.at < @patience
-    }
+  claim every sighting in @sightings.items() {
+    sighting.highest <= result or @time - sighting.at < @patience
   }
 
   var overdue = 0
   for sighting in @sightings {
-    if now - sighting.at < @patience { break }
+    if @time - sighting.at < @patience { break }
     overdue = sighting.highest
   }
 
@@ -377,18 +377,11 @@ spec fn Feed.would_keep(self, events: [Numbered<Event>], numbered: Numbered<Even
   }
 }
 
-// Whether the time has never gone backward, from the oldest sighting to now.
-spec fn Feed.is_timed_in_order(self, now: MonotonicTime) -> Bool {
-  every later in @sightings.items() {
-    later.at <= now and every earlier in @sightings.items() {
-      if earlier.highest < later.highest { earlier.at <= later.at }
-    }
-  }
-}
-
 spec fn is_rising(sightings: [Sighting]) -> Bool {
   every j in 0..sightings.size {
-    every i in 0..j { sightings[i].highest < sightings[j].highest }
+    every i in 0..j {
+      sightings[i].highest < sightings[j].highest and sightings[i].at <= sightings[j].at
+    }
   }
 }
 
