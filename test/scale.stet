@@ -1,9 +1,11 @@
-// Runs a million events through each of the package's hard cases, where any step that took
-// quadratic time would never finish. It prints how long each case took.
+// Runs a million events through each of the package's hard cases, and prints how long each took.
 import readmodel { Feed, Model, Numbered, Rejected }
 
 const log_size = 1_000_000
-const page_size = 100
+const page_size = 50
+
+// A case takes well under a second, and one with a quadratic step takes most of a minute or more.
+const time_limit = 15s
 
 type Counts = Model<Int, Int, Int>
 
@@ -34,7 +36,9 @@ fn timed<E>(title: Str, work: fn(edit Feed<Int>, edit Counts) fails E) {
   var feed = Feed<Int>.new(1h), counts = Counts.new(key_of(_, 50_000), count_all_but(_, _, 0))
   start = Clock.monotonic()
   work(edit feed, edit counts)
-  Console.print("{title}: {(Clock.monotonic() - start).ms()} ms")
+  elapsed = Clock.monotonic() - start
+  Console.print("{title}: {elapsed.ms()} ms")
+  if elapsed > time_limit { panic("{title}: it took {elapsed}") }
   if counts.live.rows().values().sum() != log_size { panic("{title}: the counts are wrong") }
 }
 
@@ -44,6 +48,16 @@ fn main() {
     "backward",
     (edit feed, edit counts) => feed_pages(edit feed, edit counts, events(log_size, -1)),
   )
+
+  timed("the first event comes last", (edit feed, edit counts) => {
+    log = events(1, 1)
+    for page in log[1..].chunks(page_size) {
+      feed_pages(edit feed, edit counts, page)
+      if feed.open_gaps().size != 1 { panic("just one gap should be open") }
+    }
+
+    feed_pages(edit feed, edit counts, log[..1])
+  })
 
   timed("a gap before each, then a rebuild", (edit feed, edit counts) => {
     log = events(2, 2)
