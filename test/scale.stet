@@ -20,15 +20,33 @@ fn events(first: Int, step: Int) -> List<Numbered<Int>> {
   List.filled_by(log_size, at => Numbered { number: first + at * step, event: first + at * step })
 }
 
+// Makes the calls that a service might on each poll. They have to be quick, however many events are
+// applied, waiting or parked.
+fn look_at(feed: Feed<Int>, counts: Counts) {
+  is_sound = feed.gaps_given_up().size <= feed.position
+    and counts.replay_position() <= feed.position
+    and (feed.position == 0 or counts.is_visible(feed.position))
+    and (counts.get(1) else 0) <= feed.position
+    and not counts.live.is_parked(1)
+    and (counts.next?.parked().size else 0) <= 1
+  if not is_sound { panic("a reader got a wrong answer") }
+}
+
 fn feed_pages(edit feed: Feed<Int>, edit counts: Counts, log: [Numbered<Int>]) {
+  var has_many_gaps = false
   for page in log.chunks(page_size) {
     _ = counts.apply(feed.receive(page, Clock.monotonic()).batch)
+    look_at(feed, counts)
+
+    // A long list can't be quick, so this one is only asked for while it's short.
+    if not has_many_gaps { has_many_gaps = feed.open_gaps().size > page_size }
   }
 }
 
 fn replay_pages(feed: Feed<Int>, edit counts: Counts, log: [Numbered<Int>]) {
   for page in log.chunks(page_size) {
     _ = counts.apply(feed.replay(counts.replay_position(), page))
+    look_at(feed, counts)
   }
 }
 
@@ -51,11 +69,8 @@ fn main() {
 
   timed("the first event comes last", (edit feed, edit counts) => {
     log = events(1, 1)
-    for page in log[1..].chunks(page_size) {
-      feed_pages(edit feed, edit counts, page)
-      if feed.open_gaps().size != 1 { panic("just one gap should be open") }
-    }
-
+    feed_pages(edit feed, edit counts, log[1..])
+    if feed.open_gaps().size != 1 { panic("just one gap should be open") }
     feed_pages(edit feed, edit counts, log[..1])
   })
 
