@@ -1,6 +1,7 @@
 // Puts the events of one log in order, for any number of models, and decides when to give up on a
 // gap. Deciding that here means that each gap is waited on and reported once, for all the models.
 import sorted { SortedMap }
+import ./awaited { Awaited }
 import ./batch { Batch, Number, Numbered, Position, has_number, is_first_in }
 import ./gaps { Gap, Gaps, covers }
 
@@ -15,6 +16,8 @@ pub type Feed<Event: Owned + Copy> {
   time: MonotonicTime = MonotonicTime.distant_past(),
   // The events that came ahead of their turn.
   waiting: SortedMap<Int, Event> = SortedMap.new(),
+  // The gaps that they're waiting behind, so that listing those needn't visit every event.
+  awaited: Awaited = Awaited.new(),
   // Each rise of `highest` that's still ahead of `position`, oldest first.
   sightings: Deque<Sighting> = Deque(),
   given_up: Gaps = Gaps.new(),
@@ -28,6 +31,9 @@ pub type Feed<Event: Owned + Copy> {
   claim every sighting in @sightings.items() { sighting.at <= @time }
   claim @highest == (@sightings.last()?.highest else @position)
   claim every entry in @waiting.entries() { entry.key <= @highest }
+  claim every number: Int {
+    @awaited.has(number) == (@position < number < @highest and not @waiting.has(number))
+  }
   claim every method { @patience == old @patience }
 
 // Every gap below `highest` has been known of since the time `at`, or longer.
@@ -192,24 +198,7 @@ pub fn Feed.open_gaps(self) -> List<Gap> {
     covers(result, number) == (@position < number < @highest and not @waiting.has(number))
   }
 
-  var gaps = List<Gap>(), previous = @position
-  for entry in @waiting.iter() {
-    invariant previous == @position or @waiting.has(previous)
-    invariant every other in @waiting.entries() {
-      other.key <= previous or any left in _rest.entries() { left.key == other.key }
-    }
-
-    invariant every left in _rest.entries() { left.key > previous }
-    invariant every each: Int {
-      covers(gaps, each) == (@position < each < previous and not @waiting.has(each))
-    }
-
-    number = entry.key
-    if Gap.between(previous, number) is some(gap) { gaps.push(gap) }
-    previous = number
-  }
-
-  gaps
+  @awaited.list()
 }
 
 // Returns every gap that has been given up on so far, in order.
@@ -239,9 +228,20 @@ fn Feed.hold(edit self, events: [Numbered<Event>]) {
   var highest = @highest
   for at, Numbered { number, event } in events {
     invariant highest == @highest or has_number(events[..at], highest)
+    invariant highest >= @highest and (highest == @position or @waiting.has(highest))
+    invariant every entry in @waiting.entries() { @position < entry.key <= highest }
+    invariant every each: Int {
+      @awaited.has(each) == (@position < each < highest and not @waiting.has(each))
+    }
 
-    if number > @position and not @waiting.has(number) { _ = @waiting.put(number, event) }
-    highest = max(highest, number)
+    if number <= @position or @waiting.has(number) { continue }
+    _ = @waiting.put(number, event)
+    if number < highest {
+      @awaited.fill(number)
+    } else {
+      if Gap.between(highest, number) is some(gap) { @awaited.push(gap) }
+      highest = number
+    }
   }
 
   if highest > @highest { @sightings.push_back(Sighting { highest, at: @time }) }
@@ -321,6 +321,7 @@ fn Feed.release(edit self, overdue: Position) -> (Batch<Event>, List<Gap>) {
     @position = number
   }
 
+  @awaited.forget_before(@position)
   forget_passed(edit @sightings, @position)
   (batch, gaps)
 }
