@@ -16,3 +16,24 @@ test "the demo tells its story" {
     takings, version 2: Map \{ "tea": 990, "cake": 495 }
     """
 }
+
+fn new_shop() -> Shop {
+  prices: Prices = Map.of_pairs([("tea", 1)])
+  Shop {
+    feed: Feed.new(patience: 5s),
+    baskets: Model.new(customer_of, add_item),
+    takings: Model.new(item_of, add_price(_, _, prices, 0)),
+  }
+}
+
+test "sales that commit in time aren't skipped, though they no longer fit in a page"
+    with Console = FakeStdout.new() {
+  var shop = new_shop()
+  start = Clock.monotonic()
+  for number in [2, 3, 7] { shop.store.commit(number, "Ann", "tea") }
+  shop.poll(start)
+  for number in [4, 5, 6] { shop.store.commit(number, "Ann", "tea") }
+  for second in 1..=9 { shop.poll(start + 1s * second) }
+  expect shop.feed.gaps_given_up().map(gap => "{gap}") == ["1"]
+  expect shop.takings.get("tea") == 6
+}
