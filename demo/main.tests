@@ -1,3 +1,4 @@
+import random
 import system { FakeLog, FakeStdout }
 
 test "the demo tells its story" {
@@ -36,4 +37,24 @@ test "sales that commit in time aren't skipped, though they no longer fit in a p
   for second in 1..=9 { shop.poll(start + 1s * second) }
   expect shop.feed.gaps_given_up().map(gap => "{gap}") == ["1"]
   expect shop.takings.get("tea") == 6
+}
+
+test "a sale is only skipped if it wasn't in the store when its wait ended" (seed: u64)
+    with Console = FakeStdout.new() {
+  var rng = random.new(seed), shop = new_shop(), in_time = List<Number>()
+  start = Clock.monotonic()
+  commit_seconds = List.filled_by(20, _ => rng.below(12))
+  for second in 0..120 {
+    for index, commit_second in commit_seconds {
+      if commit_second != second { continue }
+      number = index + 1
+      shop.store.commit(number, "Ann", "tea")
+      if shop.takings.visibility(number) == :pending { in_time.push(number) }
+    }
+
+    shop.poll(start + 1s * second)
+  }
+
+  expect in_time.filter(number => not shop.takings.is_visible(number)) == []
+  expect shop.takings.get("tea") == in_time.size
 }
