@@ -35,7 +35,7 @@ fn main() {
   var feed = Feed<Payment>.new(patience: 5s)
   var balances = Model.new(account_of, add_up(_, _, 0))
 
-  // Do this on a timer, with the events after feed.position, and even if there are none.
+  // Do this on a timer, with all the events after feed.position, and even if there are none.
   received = feed.receive(log, Clock.monotonic())
   for gap in received.gaps { Console.print("gave up on {gap}") }
   for number in received.late { Console.print("{number} came too late") }
@@ -81,8 +81,9 @@ demo/main.stet goes further, with two models, gaps and a retry.
 - **Fail, and don't panic.** Only `Rejected` parks a key. A panic in a fold isn't caught.
 - **Keep rows small,** since the fold makes a new row for each event. A model's versions share their
   key and row types, so use a variant if a row's shape changes.
-- **If the log has many gaps,** reading one page after `feed.position` waits once for each page.
-  Read after `feed.highest` instead, along with `feed.open_gaps()`, and the waits overlap.
+- **Give each `receive` all that your store has in `feed.open_gaps()`,** since the feed gives up on
+  what it isn't given. If you read by the page, add one page after `feed.highest`, as the demo does.
+  One page after `feed.position` isn't enough, because it can end before a gap that has filled.
 - **Memory** goes to the rows, the gaps, and the events that are waiting or parked. There's no limit
   on those, so watch for keys that stay parked.
 

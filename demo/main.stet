@@ -1,6 +1,6 @@
 // A shop keeps two read models of its sales. A sale is slow to commit, another never does, one has
 // no price, and then the takings are rebuilt to include tax.
-import readmodel { Feed, Model, Number, Numbered, Position, Rejected, Report }
+import readmodel { Feed, Gap, Model, Number, Numbered, Position, Rejected, Report }
 
 data Sale { customer: Text, item: Text }
 type Prices = Map<Text, Int>
@@ -27,6 +27,10 @@ fn Store.page_after(self, position: Position) -> List<Numbered<Sale>> {
   @events.filter(each => each.number > position).first_items(3)
 }
 
+fn Store.events_in(self, gap: Gap) -> List<Numbered<Sale>> {
+  @events.filter(each => gap.first <= each.number <= gap.last)
+}
+
 type Shop {
   store: Store = Store {},
   feed: Feed<Sale>,
@@ -36,7 +40,9 @@ type Shop {
 
 // A service would call this on a timer.
 fn Shop.poll(edit self, now: MonotonicTime) {
-  received = @feed.receive(@store.page_after(@feed.position), now)
+  // Any call may give up on a gap, so each is read in full. Only the new events come by the page.
+  found = @feed.open_gaps().flat_map(gap => @store.events_in(gap))
+  received = @feed.receive(found + @store.page_after(@feed.highest), now)
   for gap in received.gaps { Console.print("gave up on {gap}") }
   for number in received.late { Console.print("{number} came too late") }
 
