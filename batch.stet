@@ -19,7 +19,12 @@ pub type Batch<Event: Owned> {
 internal fn Batch.new(after: Position) -> Batch<Event> { Batch { after, events: [] } }
 
 // Returns the position at which this batch ends.
-pub fn Batch.end(self) -> Position { @events.last()?.number else @after }
+pub fn Batch.end(self) -> Position {
+  claim every numbered in @events { numbered.number <= result }
+  claim if @events.is_empty() { result == @after } else { has_number(@events, result) }
+
+  @events.last()?.number else @after
+}
 
 internal fn Batch.push(edit self, take numbered: Numbered<Event>) {
   require numbered.number > @end()
