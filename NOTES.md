@@ -2,12 +2,19 @@
 
 ## Open questions about the spec
 - **What becomes of an event that arrives after its gap was given up on?** Applying it could break
-  its key's order. It's reported as late and left out of the live views, and a rebuild picks it up.
+  its key's order. It's reported as late and left out of the live views. A rebuild picks it up if a
+  replay with it in is what takes that rebuild past its number.
 - **What if an event has a wrong number, far ahead of the log?** It can't be told from a long gap.
   So once the wait is over, every number below it is given up on and reported, and the real events
-  that follow are all late. Only the store's own numbers should be passed in.
+  that follow are all late. No rebuild can finish either, since the store can't replay that number,
+  so it takes a new feed and new models. Only the store's own numbers should be passed in.
 - **Has a rebuild "applied" an event that it has no key for?** It counts as applied, and so as
-  visible. Otherwise a new version could never stop using a kind of event.
+  visible. Otherwise a new version could never stop using a kind of event. But a key function that
+  wrongly returns none takes over too, without those rows, even for an event that was parked.
+- **Is a fold that panics an event that "fails"?** Only `Rejected` parks a key. A panic, such as an
+  overflow, stops the caller, and does so again when the log is fed in after a restart.
+- **Should a model check where its events come from?** It goes by numbers alone. It takes batches
+  from a second feed, or a replay with other events under the same numbers, without noticing.
 - **Who keeps the log and the views?** The caller's store keeps the log, and the views are in
   memory. Nothing is saved, so after a restart the caller feeds the log in again from its start.
 
@@ -36,4 +43,5 @@
 - A takeover only happens in `apply` or `retry`, even if the model has no events to catch up on.
 - Starting a rebuild drops any that's under way. A version's number is never used again.
 - A retry doesn't fold again the events that were already applied. That takes a rebuild.
-- A model takes batches from one feed. Nothing checks that.
+- A rebuild takes any batch that it has reached, so an old one that's applied again makes it skip
+  that batch's gaps, even if they have filled since.

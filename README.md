@@ -97,8 +97,9 @@ Of a model:
   key's applied events, one after another, each with the fold that the version had at the time.
 - A write is visible just when the live version has folded its event into that row, or has no key for
   it. Otherwise `visibility` gives the live version's reason: pending, parked or skipped.
-- A write that's visible stays visible, and one that's parked is never dropped. So a rebuild takes
-  over only when it has applied, or has no key for, every event that the old version applied.
+- A write that's visible stays visible, and one that's parked stays so until it's visible. So a
+  rebuild takes over only when it has applied, or has no key for, every event that the old version
+  applied.
 - After `apply` or `retry`, a rebuild that has caught up has taken over, or else `blocker` is the
   first event that it lacks.
 - A retry changes only the named version's fold. It leaves a key parked only on an event that the new
@@ -129,6 +130,7 @@ No index is out of range and no event number overflows, even the largest.
   fold (rows.stet). It's proved to hold what the fold returned.
 - The feed and the model are proved apart. Passing one's batches to the other is up to you, and
   nothing checks that a model's batches all come from one feed.
+- "Arrives" means that you pass it to `receive`. The feed can't know what else your store has.
 - A rebuild is compared with the old version by number. If your store replays a different event under
   the same number, nothing notices.
 
@@ -138,8 +140,10 @@ No index is out of range and no event number overflows, even the largest.
 - What `replay_position()` and `gaps_given_up()` return, and the order of `open_gaps()`.
 - The numbers in `Behind` and `NoSuchVersion`, that `Missing` names the lowest number that's lacking,
   and the failures' messages.
+- That the demo's poll hands the feed every event that commits in time.
+- That a program with its own types can be released (test/importer.sh).
 - The speed. test/scale.stet runs a million events through each hard case, which takes about 0.1 to
-  0.3 s a case.
+  0.4 s a case.
 
 tests/ checks the calls by example, with thousands of gaps and keys in one call, and against plain
 versions on random histories, which also look at what a reader gets.
