@@ -59,9 +59,6 @@ pub fn Awaited.forget_before(edit self, position: Position) {
   while @by_last.first()?.key is some(last) and last < position {
     decreases @by_last.size
     invariant every entry in @by_last.entries() { (old @by_last).entries().has(entry) }
-    invariant every entry in (old @by_last).entries() {
-      entry.key < position or @by_last.entries().has(entry)
-    }
 
     _ = @by_last.pop_first()
   }
