@@ -15,6 +15,10 @@ pub type Model<Event: Owned + Copy, K: Key + Owned + Copy, Row: Owned + Copy> {
   // A write that's visible stays visible, and one that's parked is never lost. That covers a
   // takeover, after which `live` is the rebuild.
   claim every method { @live.has_all_of(old @live) }
+  // Nor does an event that was applied or parked ever lose its key.
+  claim every method {
+    every number: Number { not @live.drops(old @live, number) }
+  }
   claim if @next is some(next) { next.position <= @live.position }
   // A blocker is the first event that a rebuild which has caught up really lacks.
   claim if @blocker is some(number) {

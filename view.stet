@@ -333,6 +333,13 @@ internal spec fn View.has_all_of(self, other: View<Event, K, Row>) -> Bool {
   every number: Number { not @lacks(other, number) }
 }
 
+// Whether this view has no key for an event that the other has applied or parked under one.
+internal spec fn View.drops(self, other: View<Event, K, Row>, number: Int) -> Bool {
+  here = @taken.get(number) else return false
+  there = other.taken.get(number) else return false
+  identical(here.event, there.event) and here.key is none and there.key is not none
+}
+
 internal spec fn View.first_lacks(self, other: View<Event, K, Row>, first: Int) -> Bool {
   @lacks(other, first) and every number in 1..first { not @lacks(other, number) }
 }

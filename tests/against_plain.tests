@@ -15,9 +15,12 @@ const shapes = [
   Shape { log_size: 240, most_keys: 24, most_sent: 120, steps: 30 },
 ]
 
-fn key_of(job: Job, key_count: Int) -> Int? {
-  if job.owner == 0 { none } else { job.owner % key_count }
+fn key_of(job: Job, rules: Rules) -> Int? {
+  if rules.ignores(job) { none } else { job.owner % rules.key_count }
 }
+
+// Half of the versions ignore only owner 0. The rest have two choices, so that they often agree.
+fn ignored_owner(edit rng: Rng) -> Int { max(rng.below(4) - 1, 0) }
 
 // A row lists the numbers that were applied to it, so it shows any repeat or change of order.
 fn fold(row: List<Int>?, job: Job, skill: Int) -> List<Int>? {
@@ -38,6 +41,8 @@ type Trial {
   model: Model<Job, Int, List<Int>>,
   plain_feed: PlainFeed,
   plain: PlainModel,
+  // The rules that each version was started with.
+  rules: Map<Int, Rules>,
   // Every batch so far, any of which may be delivered again.
   batches: List<Batch<Job>> = [],
 }
@@ -45,7 +50,7 @@ type Trial {
 fn Trial.new(seed: u64, shape: Shape) -> Trial {
   var rng = random.new(seed)
   patience = rng.below(4)
-  rules = Rules { key_count: shape.most_keys - 1, skill: 1 }
+  rules = Rules { key_count: shape.most_keys - 1, ignored: ignored_owner(edit rng), skill: 1 }
   log = List.filled_by(shape.log_size, at => {
     Job {
       number: at + 1,
@@ -59,9 +64,10 @@ fn Trial.new(seed: u64, shape: Shape) -> Trial {
     rng,
     log,
     feed: Feed.new(1s * patience),
-    model: Model.new(key_of(_, rules.key_count), fold(_, _, rules.skill)),
+    model: Model.new(key_of(_, rules), fold(_, _, rules.skill)),
     plain_feed: PlainFeed { patience },
     plain: PlainModel { live: PlainView { version: 1, rules } },
+    rules: Map.of_pairs([(1, rules)]),
   }
 }
 
@@ -161,9 +167,15 @@ fn Trial.retry(edit self) {
 }
 
 fn Trial.rebuild(edit self) {
-  rules = Rules { key_count: 1 + @rng.below(@shape.most_keys), skill: @rng.below(3) }
-  version = @model.rebuild(key_of(_, rules.key_count), fold(_, _, rules.skill))
+  rules = Rules {
+    key_count: 1 + @rng.below(@shape.most_keys),
+    ignored: ignored_owner(edit @rng),
+    skill: @rng.below(3),
+  }
+
+  version = @model.rebuild(key_of(_, rules), fold(_, _, rules.skill))
   expect version > (@plain.next?.version else @plain.live.version)
+  @rules[version] = rules
   @plain = PlainModel { live: @plain.live, next: PlainView { version, rules } }
 }
 
@@ -211,16 +223,23 @@ test "a feed and a model agree with the plain versions" (seed: u64) {
 // This looks only at what a reader gets, so it doesn't share a mistake with the plain versions.
 test "a reader never sees a write twice, out of order, too soon or vanish" (seed: u64) {
   shape = each(shapes)
-  var trial = Trial.new(seed, shape), seen = List<Int>()
+  var trial = Trial.new(seed, shape), seen = List<Int>(), was_parked = List<Int>()
   for _ in 0..shape.steps {
     trial.step()
     rows = List.filled_by(shape.most_keys, key => trial.model.get(key) else [])
     expect rows.all(row => row.is_sorted())
 
     in_rows = rows.flat_map(row => row).sorted()
-    visible = trial.log.filter(job => job.owner != 0 and trial.model.is_visible(job.number))
+    rules = trial.rules[trial.model.live.version]
+    keyed = trial.log.filter(job => not rules.ignores(job))
+    visible = keyed.filter(job => trial.model.is_visible(job.number))
     expect in_rows == visible.map(job => job.number)
     expect seen.all(number => in_rows.has(number))
     seen = in_rows
+
+    parked =
+      trial.log.map(job => job.number).filter(number => trial.model.visibility(number) == :parked)
+    expect was_parked.all(number => parked.has(number) or in_rows.has(number))
+    was_parked = parked
   }
 }

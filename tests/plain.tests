@@ -5,8 +5,11 @@ import readmodel { Parked, Visibility }
 // In these tests an event fails unless the fold's skill is at least its difficulty.
 pub data Job { number: Int, owner: Int, difficulty: Int }
 
-// How a version treats jobs. It spreads them over `key_count` keys, and ignores those of owner 0.
-pub data Rules { key_count: Int, skill: Int }
+// How a version treats jobs. It spreads them over `key_count` keys, and has no key for those of
+// owner 0 or of the owner `ignored`.
+pub data Rules { key_count: Int, ignored: Int, skill: Int }
+
+pub fn Rules.ignores(self, job: Job) -> Bool { job.owner == 0 or job.owner == @ignored }
 
 pub fn too_hard(job: Job, skill: Int) -> Text { "job {job.number} is too hard for skill {skill}" }
 
@@ -50,6 +53,7 @@ pub data PlainView {
   applied: List<Job> = [],
   parked: List<Job> = [],
   skipped: List<Int> = [],
+  keyless: List<Int> = [],
 }
 
 pub fn PlainView.key(self, job: Job) -> Int { job.owner % @rules.key_count }
@@ -71,7 +75,11 @@ pub fn PlainView.retry(edit self, skill: Int) {
 }
 
 fn PlainView.attempt(edit self, job: Job) {
-  if job.owner == 0 { return }
+  if @rules.ignores(job) {
+    @keyless.push(job.number)
+    return
+  }
+
   is_behind_another = @parked.any(other => @key(other) == @key(job))
   if is_behind_another or job.difficulty > @rules.skill {
     @parked.push(job)
@@ -116,9 +124,11 @@ pub fn PlainModel.settle(edit self) -> Bool {
   @blocker = none
   next = @next else return false
   if next.position < @live.position { return false }
+  keyed = (@live.applied + @live.parked).map(job => job.number)
   for number in 1..=@live.position {
     (was, now) = (@live.visibility(number), next.visibility(number))
-    if (was == :visible and now != :visible) or (was == :parked and now == :skipped) {
+    is_dropped = next.keyless.has(number) and keyed.has(number)
+    if is_dropped or (was == :visible and now != :visible) or (was == :parked and now == :skipped) {
       @blocker = number
       return false
     }
