@@ -8,9 +8,6 @@
   So once the wait is over, every number below it is given up on and reported, and the real events
   that follow are all late. No rebuild can finish either, since the store can't replay that number,
   so it takes a new feed and new models. Only the store's own numbers should be passed in.
-- **Has a rebuild "applied" an event that it has no key for?** It counts as applied, and so as
-  visible. Otherwise a new version could never stop using a kind of event. But a key function that
-  wrongly returns none takes over too, without those rows, even for an event that was parked.
 - **Is a fold that panics an event that "fails"?** Only `Rejected` parks a key. A panic, such as an
   overflow, stops the caller, and does so again when the log is fed in after a restart.
 - **Should a model check where its events come from?** It goes by numbers alone. It takes batches
@@ -25,6 +22,9 @@
 4. An event that fails holds up its own key and no other, and none of that key's events is lost.
 5. A write is called visible only if the model has applied it, and from then on it stays visible.
 6. A rebuilt model takes over only when it has applied everything that the old one has.
+7. A rebuild never takes over while it drops an event: one that it has no key for, and that the live
+   version applied or parked under a key.
+8. Memory doesn't grow with the number of events that have no key or are dropped.
 
 ## Other rules
 - Every key waits behind a gap, since the missing event could belong to any of them.

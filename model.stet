@@ -16,10 +16,10 @@ pub type Model<Event: Owned + Copy, K: Key + Owned + Copy, Row: Owned + Copy> {
   // takeover, after which `live` is the rebuild.
   claim every method { @live.has_all_of(old @live) }
   // Nor does an event that was applied or parked ever lose its key.
-  claim every method {
-    every number: Number { not @live.drops(old @live, number) }
+  claim every method { @live.drops_none_of(old @live) }
+  claim if @next is some(next) {
+    next.position <= @live.position and next.knows_first_drop(@live)
   }
-  claim if @next is some(next) { next.position <= @live.position }
   // A blocker is the first event that a rebuild which has caught up really lacks.
   claim if @blocker is some(number) {
     @next is some(next) and next.position == @live.position and next.first_lacks(@live, number)
@@ -116,8 +116,8 @@ pub fn Model.apply(edit self, batch: Batch<Event>) -> Report<K> fails Behind {
 
   if not @live.can_take(batch) { fail Behind { position: @live.position } }
 
-  var parked = @live.advance(batch)
-  if edit @next is some(next) and next.can_take(batch) { parked.append(next.advance(batch)) }
+  var parked = @live.advance(batch, none)
+  if edit @next is some(next) and next.can_take(batch) { parked.append(next.advance(batch, @live)) }
 
   // No batch can clear a blocker, so there's no need to search again while there is one.
   Report { parked, took_over: @blocker is none and @take_over_if_ready() }

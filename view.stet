@@ -38,6 +38,9 @@ pub type View<Event: Owned + Copy, K: Key + Owned + Copy, Row: Owned + Copy> {
   // The key of every event in the backlogs, by number, so that a reader needn't search them.
   held: Map<Number, K> = Map(),
   skipped: Gaps = Gaps.new(),
+  // The first event that this view dropped while it was being rebuilt. No retry can give an event a
+  // key, so a later one is never the first in its way, and needn't be kept.
+  first_dropped: Number? = none,
   // Every event that this view has taken from a batch, by number.
   taken: ProofOnly<SpecMap<Int, Taken<Event, K>>> = proof_only(SpecMap<Int, Taken<Event, K>>()),
 }
@@ -76,6 +79,9 @@ pub type View<Event: Owned + Copy, K: Key + Owned + Copy, Row: Owned + Copy> {
   // Each number so far was either taken or skipped.
   claim every number: Int {
     @taken.has(number) == (1 <= number <= @position and not covers(@skipped.list, number))
+  }
+  claim every number: Int {
+    if @taken.get(number) is some(taken) { @key_of(taken.event) == taken.key }
   }
   // A write is visible just when it has been folded into its key's row, or has no key.
   claim every number: Number { @shows(number) == @has_folded(number) }
@@ -144,13 +150,20 @@ pub fn View.parked(self) -> List<Parked<K>> {
 }
 
 // Returns the first event that would be set back if this view replaced `live`: one that's visible
-// there and parked here, or one that arrived there and was skipped here.
+// there and parked here, one that arrived there and was skipped here, or one that was dropped here.
 internal fn View.first_setback(self, live: View<Event, K, Row>) -> Number? {
   require @position == live.position
-  claim if result is some(number) { @first_lacks(live, number) } else { @has_all_of(live) }
+  claim if @knows_first_drop(live) {
+    if result is some(number) {
+      @first_lacks(live, number)
+    } else {
+      @has_all_of(live) and @drops_none_of(live)
+    }
+  }
 
   var setbacks = @held.keys().filter(number => live.visibility(number) == :visible)
   if @skipped.first_outside(live.skipped) is some(number) { setbacks.push(number) }
+  if @first_dropped is some(number) { setbacks.push(number) }
   setbacks.min()
 }
 
@@ -158,8 +171,12 @@ internal fn View.first_setback(self, live: View<Event, K, Row>) -> Number? {
 internal fn View.can_take(self, batch: Batch<Event>) -> Bool { batch.after <= @position }
 
 // Deals with those of the batch's events that are new to this view. Returns the keys that it
-// parked.
-internal fn View.advance(edit self, batch: Batch<Event>) -> List<Parked<K>> {
+// parked. A rebuild is given the `live` version, which has to have been given the batch first.
+internal fn View.advance(
+  edit self,
+  batch: Batch<Event>,
+  live: read View<Event, K, Row>?,
+) -> List<Parked<K>> {
   require @can_take(batch)
   claim @is_made_like(old self)
   claim @position == max(old @position, batch.end())
@@ -187,16 +204,22 @@ internal fn View.advance(edit self, batch: Batch<Event>) -> List<Parked<K>> {
     }
   }
 
+  claim if live is some(other) and (old self).knows_first_drop(other) { @knows_first_drop(other) }
+
   var newly_parked = List<Parked<K>>()
   for numbered in batch.events {
     if numbered.number <= @position { continue }
-    if @take_next(numbered) is some(parked) { newly_parked.push(parked) }
+    if @take_next(numbered, live) is some(parked) { newly_parked.push(parked) }
   }
 
   newly_parked
 }
 
-fn View.take_next(edit self, numbered: Numbered<Event>) -> Parked<K>? {
+fn View.take_next(
+  edit self,
+  numbered: Numbered<Event>,
+  live: read View<Event, K, Row>?,
+) -> Parked<K>? {
   require numbered.number > @position
 
   // An event is only held up by its own failure, or by an earlier one of its own key.
@@ -204,12 +227,20 @@ fn View.take_next(edit self, numbered: Numbered<Event>) -> Parked<K>? {
     Rows.apply failed _ or (@key_of(numbered.event) is some(key) and (old @backlogs).has(key))
   }
 
+  claim if live is some(other) and (old self).knows_first_drop(other) { @knows_first_drop(other) }
+
   if Gap.between(@position, numbered.number) is some(gap) { @skipped.push(gap) }
   @position = numbered.number
   its_key = @key_of(numbered.event)
   @taken =
     proof_only(@taken.with_entry(numbered.number, Taken { event: numbered.event, key: its_key }))
-  key = try its_key
+  key = its_key else {
+    if @first_dropped is none and live is some(other) and other.gave_key_to(numbered) {
+      @first_dropped = numbered.number
+    }
+
+    return none
+  }
 
   if edit @backlogs.get(key) is some(backlog) {
     backlog.events.push_back(numbered)
@@ -224,6 +255,14 @@ fn View.take_next(edit self, numbered: Numbered<Event>) -> Parked<K>? {
   }
 
   none
+}
+
+// Whether this view has applied or parked this event. It asks the key function again, since a
+// record of the events that had no key would grow with the log.
+fn View.gave_key_to(self, numbered: Numbered<Event>) -> Bool {
+  numbered.number <= @position
+    and not @skipped.has(numbered.number)
+    and @key_of(numbered.event) is not none
 }
 
 // Carries on with another fold, which first gets each parked key's events. Returns the keys that
@@ -334,14 +373,31 @@ internal spec fn View.has_all_of(self, other: View<Event, K, Row>) -> Bool {
 }
 
 // Whether this view has no key for an event that the other has applied or parked under one.
-internal spec fn View.drops(self, other: View<Event, K, Row>, number: Int) -> Bool {
+spec fn View.drops(self, other: View<Event, K, Row>, number: Int) -> Bool {
   here = @taken.get(number) else return false
   there = other.taken.get(number) else return false
   identical(here.event, there.event) and here.key is none and there.key is not none
 }
 
+// This is the same as `drops`, unless a store gave the two views different events for this number.
+spec fn View.seems_to_drop(self, other: View<Event, K, Row>, number: Int) -> Bool {
+  here = @taken.get(number) else return false
+  there = other.taken.get(number) else return false
+  here.key is none and (there.key is not none or not identical(here.event, there.event))
+}
+
+internal spec fn View.drops_none_of(self, other: View<Event, K, Row>) -> Bool {
+  every number: Number { not @drops(other, number) }
+}
+
+internal spec fn View.knows_first_drop(self, other: View<Event, K, Row>) -> Bool {
+  first = @first_dropped else return @drops_none_of(other)
+  @seems_to_drop(other, first) and every number in 1..first { not @drops(other, number) }
+}
+
 internal spec fn View.first_lacks(self, other: View<Event, K, Row>, first: Int) -> Bool {
-  @lacks(other, first) and every number in 1..first { not @lacks(other, number) }
+  (@lacks(other, first) or @seems_to_drop(other, first))
+    and every number in 1..first { not @lacks(other, number) and not @drops(other, number) }
 }
 
 // Whether this view has taken each of the batch's events that's beyond `after`.

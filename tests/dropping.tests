@@ -1,10 +1,17 @@
 // Rebuilds that have no key for an event which the live version applied or parked.
 import readmodel { Feed, Numbered }
-import ./bank { Balances, Event, account_of, add_up_within, hasty_feed, pay, release }
+import ./bank { Balances, Event, account_of, add_up, add_up_within, hasty_feed, pay, release }
 
 const log: List<Numbered<Event>> = [pay(1, "ann", 500), pay(2, "bo", -200), pay(3, "ann", 100)]
 
 fn no_account(_event: Event) -> Text? { none }
+
+fn all_but_bo(event: Event) -> Text? {
+  account = try account_of(event)
+  if account == "bo" { none } else { account }
+}
+
+fn pooled_but_bo(event: Event) -> Text? { all_but_bo(event).map(_ => "all") }
 
 // Version 1 has Ann at 600, and Bo parked on number 2.
 fn with_bo_parked(edit feed: Feed<Event>) -> Balances {
@@ -19,4 +26,46 @@ test "a rebuild that has no key for any event is blocked on the first" {
   expect not balances.apply(feed.replay(0, log)).took_over
   expect balances.blocker == 1 and balances.live.version == 1
   expect balances.get("ann") == 600 and balances.visibility(2) == :parked
+}
+
+test "an event isn't dropped if neither version has a key for it, or if it gets another" {
+  var feed = hasty_feed(), balances = Balances.new(all_but_bo, add_up_within(_, _, 0))
+  _ = balances.apply(release(edit feed, log))
+  expect balances.is_visible(2)
+  balances.rebuild(pooled_but_bo, add_up_within(_, _, 0))
+  expect balances.apply(feed.replay(0, log)).took_over
+  expect balances.get("all") == 600 and balances.get("ann") is none
+}
+
+fn panic_on_bo(event: Event) -> Text? { all_but_bo(event) else panic("Bo's event was skipped") }
+
+test "an event that the live version skipped isn't dropped, or shown to its key function" {
+  var feed = hasty_feed(), balances = Balances.new(panic_on_bo, add_up_within(_, _, 0))
+  _ = balances.apply(release(edit feed, [log[0], log[2]]))
+  balances.rebuild(all_but_bo, add_up_within(_, _, 0))
+  expect balances.apply(feed.replay(0, log)).took_over
+  expect balances.get("ann") == 600 and balances.is_visible(2)
+}
+
+fn keep_no_row(_balance: Int?, _event: Event) -> Int? { none }
+
+test "an event isn't dropped by a fold that leaves no row" {
+  var feed = hasty_feed(), balances = with_bo_parked(edit feed)
+  balances.rebuild(account_of, keep_no_row)
+  expect balances.apply(feed.replay(0, log)).took_over and balances.live.rows().is_empty()
+}
+
+test "an event is dropped though both versions first get it in the same batch" {
+  var feed = hasty_feed(), balances = Balances.new(account_of, add_up_within(_, _, 0))
+  balances.rebuild(all_but_bo, add_up_within(_, _, 0))
+  expect not balances.apply(release(edit feed, log)).took_over and balances.blocker == 2
+}
+
+test "no retry clears a dropped event, but a rebuild with a mended key function does" {
+  var feed = hasty_feed(), balances = with_bo_parked(edit feed)
+  balances.rebuild(all_but_bo, add_up)
+  _ = balances.apply(feed.replay(0, log))
+  expect not balances.retry(each(1, 2), add_up).took_over and balances.blocker == 2
+  balances.rebuild(account_of, add_up)
+  expect balances.apply(feed.replay(0, log)).took_over and balances.get("bo") == -200
 }
