@@ -22,9 +22,11 @@
 4. An event that fails holds up its own key and no other, and none of that key's events is lost.
 5. A write is called visible only if the model has applied it, and from then on it stays visible.
 6. A rebuilt model takes over only when it has applied everything that the old one has.
-7. A rebuild never takes over while it drops an event: one that it has no key for, and that the live
-   version applied or parked under a key.
-8. Memory doesn't grow with the number of events that have no key or are dropped.
+7. A rebuild never takes over while it drops an event, unless the caller allowed that for that very
+   version. It drops one that it has no key for, if the live version applied or parked it under a key.
+8. A rebuild that drops nothing, or is allowed to, is held back only by being behind, or by an event
+   that it parked or skipped.
+9. Memory doesn't grow with the number of events that have no key or are dropped.
 
 ## Other rules
 - Every key waits behind a gap, since the missing event could belong to any of them.
@@ -40,7 +42,8 @@
   model calls skipped.
 - A rebuild takes over only at the old version's position. An event that's parked in both doesn't
   stop it, but one that's parked in the old version and skipped in the rebuild does.
-- A takeover only happens in `apply` or `retry`, even if the model has no events to catch up on.
+- A takeover only happens in `apply`, `retry` or the rebuild's `allow_dropping`, even if the model has
+  no events to catch up on.
 - Starting a rebuild drops any that's under way. A version's number is never used again.
 - A retry doesn't fold again the events that were already applied. That takes a rebuild.
 - A rebuild takes any batch that it has reached, so an old one that's applied again makes it skip

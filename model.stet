@@ -8,15 +8,17 @@ pub type Model<Event: Owned + Copy, K: Key + Owned + Copy, Row: Owned + Copy> {
   pub readonly live: View<Event, K, Row>,
   // The version that's being rebuilt.
   pub readonly next: View<Event, K, Row>? = none,
-  // If the rebuild has caught up but can't take over, the first event that's in its way.
+  // If the rebuild has caught up but can't take over, the first event that's in its way. The
+  // rebuild's `visibility` of it says why: it's parked, it was skipped, or if it's visible, it was
+  // dropped.
   pub readonly blocker: Number? = none,
   newest_version: Version = 1,
 }
   // A write that's visible stays visible, and one that's parked is never lost. That covers a
   // takeover, after which `live` is the rebuild.
   claim every method { @live.has_all_of(old @live) }
-  // Nor does an event that was applied or parked ever lose its key.
-  claim every method { @live.drops_none_of(old @live) }
+  // Nor does an event that was applied or parked lose its key, unless the caller allowed that.
+  claim every method { @live.drops_only_if_allowed(old @live) }
   claim if @next is some(next) {
     next.position <= @live.position and next.knows_first_drop(@live)
   }
@@ -106,7 +108,8 @@ pub fn Model.apply(edit self, batch: Batch<Event>) -> Report<K> fails Behind {
 
   claim if succeeds { @is_settled() }
 
-  // Each version keeps its functions, and only the rebuild can replace the live one.
+  // Each version keeps its functions and its permission, and only the rebuild can replace the live
+  // one.
   claim if succeeds and result.took_over {
     old @next is some(next) and @live.is_made_like(next) and @next is none
   } else {
@@ -172,11 +175,45 @@ pub fn Model.rebuild(
   claim @next is some(next)
     and next.is_made_with(result, old key_of, old fold)
     and next.position == 0
+    and not next.is_allowed_to_drop()
 
   @newest_version = @newest_version.checked_add(1) else panic("no model is rebuilt 2^63 times")
   @next = View.new(@newest_version, key_of, fold)
   @blocker = none
   @newest_version
+}
+
+// Lets one rebuild take over though it has no key for events that the live version applied or
+// parked, whether it has passed them or they're still to come. It doesn't excuse an event that the
+// rebuild parked or skipped. For the live version, this does nothing.
+pub fn Model.allow_dropping(edit self, version: Version) -> Report<K> fails NoSuchVersion {
+  claim succeeds == (version == old @live.version or version == (old @next)?.version)
+  claim if succeeds { result.parked.is_empty() }
+
+  // The rebuild that's named gets the permission, and any other version changes nothing.
+  claim if succeeds and old @next is some(was) and version == was.version {
+    if result.took_over {
+      @live.is_permitted(was) and @next is none
+    } else {
+      identical(@live, old @live)
+        and @next is some(next)
+        and next.is_permitted(was)
+        and @is_settled()
+    }
+  } else {
+    identical(self, old self) and (fails or not result.took_over)
+  }
+
+  if version == @live.version { return Report { parked: [], took_over: false } }
+  if edit @next is some(next) and version == next.version {
+    next.allow_dropping()
+  } else {
+    fail NoSuchVersion { version }
+  }
+
+  // The event that was in the way may have been a dropped one.
+  @blocker = none
+  Report { parked: [], took_over: @take_over_if_ready() }
 }
 
 pub fn Model.cancel_rebuild(edit self) {

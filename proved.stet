@@ -53,6 +53,7 @@ pub type Change =
   | apply(Batch<Int>)
   | retry(Version, FoldTable)
   | rebuild(KeyTable, FoldTable)
+  | allow_dropping(Version)
   | cancel
 
 pub fn change_model(edit model: Model<Int, Int, Int>, changes: [Change]) {
@@ -63,6 +64,7 @@ pub fn change_model(edit model: Model<Int, Int, Int>, changes: [Change]) {
         continue
       }
       :rebuild(keys, rows) => _ = model.rebuild(look_up_key(_, keys), look_up_row(_, _, rows))
+      :allow_dropping(version) => _ = model.allow_dropping(version) catch _ { continue }
       :cancel => model.cancel_rebuild()
     }
   }

@@ -41,6 +41,8 @@ pub type View<Event: Owned + Copy, K: Key + Owned + Copy, Row: Owned + Copy> {
   // The first event that this view dropped while it was being rebuilt. No retry can give an event a
   // key, so a later one is never the first in its way, and needn't be kept.
   first_dropped: Number? = none,
+  // Whether the caller has let this version take over though it drops events.
+  may_drop: Bool = false,
   // Every event that this view has taken from a batch, by number.
   taken: ProofOnly<SpecMap<Int, Taken<Event, K>>> = proof_only(SpecMap<Int, Taken<Event, K>>()),
 }
@@ -150,22 +152,25 @@ pub fn View.parked(self) -> List<Parked<K>> {
 }
 
 // Returns the first event that would be set back if this view replaced `live`: one that's visible
-// there and parked here, one that arrived there and was skipped here, or one that was dropped here.
+// there and parked here, one that arrived there and was skipped here, or one that was dropped here
+// without permission.
 internal fn View.first_setback(self, live: View<Event, K, Row>) -> Number? {
   require @position == live.position
   claim if @knows_first_drop(live) {
     if result is some(number) {
       @first_lacks(live, number)
     } else {
-      @has_all_of(live) and @drops_none_of(live)
+      @has_all_of(live) and @drops_only_if_allowed(live)
     }
   }
 
   var setbacks = @held.keys().filter(number => live.visibility(number) == :visible)
   if @skipped.first_outside(live.skipped) is some(number) { setbacks.push(number) }
-  if @first_dropped is some(number) { setbacks.push(number) }
+  if not @may_drop and @first_dropped is some(number) { setbacks.push(number) }
   setbacks.min()
 }
+
+internal fn View.allow_dropping(edit self) { @may_drop = true }
 
 // A batch that starts further on would make the events in between look like a gap.
 internal fn View.can_take(self, batch: Batch<Event>) -> Bool { batch.after <= @position }
@@ -333,9 +338,9 @@ internal spec fn View.is_made_with(
   @version == version and identical(@key_of, key_of) and identical(@folded.fold, fold)
 }
 
-// Whether this is the same version as the other, with the same key function and fold.
+// Whether this is the same version as the other, with the same key function, fold and permission.
 internal spec fn View.is_made_like(self, other: View<Event, K, Row>) -> Bool {
-  @is_made_with(other.version, other.key_of, other.folded.fold)
+  @is_mended(other, other.folded.fold)
 }
 
 // Whether this is the same version as the other, but with this fold.
@@ -344,7 +349,14 @@ internal spec fn View.is_mended(
   other: View<Event, K, Row>,
   fold: read Fold<Event, Row>,
 ) -> Bool {
-  @is_made_with(other.version, other.key_of, fold)
+  @is_made_with(other.version, other.key_of, fold) and @may_drop == other.may_drop
+}
+
+internal spec fn View.is_allowed_to_drop(self) -> Bool { @may_drop }
+
+// Whether this is the other view, with permission to drop events and no other change.
+internal spec fn View.is_permitted(self, other: View<Event, K, Row>) -> Bool {
+  identical(self, View { ..other, may_drop: true })
 }
 
 spec fn View.has_taken(self, number: Int, event: Event, key: K?) -> Bool {
@@ -386,18 +398,20 @@ spec fn View.seems_to_drop(self, other: View<Event, K, Row>, number: Int) -> Boo
   here.key is none and (there.key is not none or not identical(here.event, there.event))
 }
 
-internal spec fn View.drops_none_of(self, other: View<Event, K, Row>) -> Bool {
-  every number: Number { not @drops(other, number) }
+internal spec fn View.drops_only_if_allowed(self, other: View<Event, K, Row>) -> Bool {
+  @may_drop or every number: Number { not @drops(other, number) }
 }
 
 internal spec fn View.knows_first_drop(self, other: View<Event, K, Row>) -> Bool {
-  first = @first_dropped else return @drops_none_of(other)
+  first = @first_dropped else return every number: Number { not @drops(other, number) }
   @seems_to_drop(other, first) and every number in 1..first { not @drops(other, number) }
 }
 
 internal spec fn View.first_lacks(self, other: View<Event, K, Row>, first: Int) -> Bool {
-  (@lacks(other, first) or @seems_to_drop(other, first))
-    and every number in 1..first { not @lacks(other, number) and not @drops(other, number) }
+  (@lacks(other, first) or (not @may_drop and @seems_to_drop(other, first)))
+    and every number in 1..first {
+      not @lacks(other, number) and (@may_drop or not @drops(other, number))
+    }
 }
 
 // Whether this view has taken each of the batch's events that's beyond `after`.

@@ -28,6 +28,7 @@ fn main() {
   _ = totals.apply(feed.receive(log, Clock.monotonic()).batch)
   _ = totals.retry(1, add_up)
   totals.rebuild(till_of, add_up)
+  _ = totals.allow_dropping(2)
   _ = totals.apply(feed.replay(totals.replay_position(), log))
   Console.print("version {totals.live.version} has {totals.get(("web", none)) else 0.0}")
 }

@@ -1,7 +1,7 @@
 // Runs the package and the plain versions side by side, through random histories.
 import random { Rng }
 import readmodel {
-  Batch, Behind, Feed, Gap, Missing, Model, Numbered, Parked, Rejected, Report, View,
+  Batch, Behind, Feed, Gap, Missing, Model, NoSuchVersion, Numbered, Parked, Rejected, Report, View,
 }
 import ./plain { Job, PlainFeed, PlainModel, PlainView, Rules, too_hard }
 
@@ -43,6 +43,8 @@ type Trial {
   plain: PlainModel,
   // The rules that each version was started with.
   rules: Map<Int, Rules>,
+  // The versions that were allowed to drop events while they were being rebuilt.
+  allowed: List<Int> = [],
   // Every batch so far, any of which may be delivered again.
   batches: List<Batch<Job>> = [],
 }
@@ -76,12 +78,13 @@ fn Trial.events(self, numbers: [Int]) -> List<Numbered<Job>> {
 }
 
 fn Trial.step(edit self) {
-  match @rng.below(20) {
+  match @rng.below(22) {
     0..=6 => @receive()
     7..=14 => @replay()
     15 => if @rng.choice(@batches) is some(batch) { @apply(copy batch) }
     16 | 17 => @retry()
     18 => @rebuild()
+    19 | 20 => @allow_dropping()
     else => if @rng.below(4) == 0 {
       @model.cancel_rebuild()
       @plain = PlainModel { live: @plain.live }
@@ -179,6 +182,21 @@ fn Trial.rebuild(edit self) {
   @plain = PlainModel { live: @plain.live, next: PlainView { version, rules } }
 }
 
+// Names the newest version, the one before it or one that's still to come.
+fn Trial.allow_dropping(edit self) {
+  version = max(@rules.size - 1 + @rng.below(3), 1)
+  if version == @plain.next?.version {
+    @allowed.push(version)
+    @plain.allowed = version
+    @expect_report(@model.allow_dropping(version), [])
+  } else if version == @plain.live.version {
+    expect @model.allow_dropping(version) == Report<Int> { parked: [], took_over: false }
+  } else {
+    expect @model.allow_dropping(version) fails NoSuchVersion(refused)
+      and refused.version == version
+  }
+}
+
 fn Trial.expect_report(edit self, report: Report<Int>, parked: [Parked<Int>]) {
   expect report.parked == parked
   expect report.took_over == @plain.settle()
@@ -225,17 +243,26 @@ test "a reader never sees a write twice, out of order, too soon or vanish" (seed
   shape = each(shapes)
   var trial = Trial.new(seed, shape), seen = List<Int>(), was_parked = List<Int>()
   for _ in 0..shape.steps {
+    was_live = trial.model.live.version
     trial.step()
+    version = trial.model.live.version
+    rules = trial.rules[version]
+
+    // Only a takeover that was allowed to can lose writes, and only those that it has no key for.
+    if version != was_live and trial.allowed.has(version) {
+      seen.retain(number => not rules.ignores(trial.log[number - 1]))
+      was_parked.retain(number => not rules.ignores(trial.log[number - 1]))
+    }
+
     rows = List.filled_by(shape.most_keys, key => trial.model.get(key) else [])
     expect rows.all(row => row.is_sorted())
 
     in_rows = rows.flat_map(row => row).sorted()
-    rules = trial.rules[trial.model.live.version]
     keyed = trial.log.filter(job => not rules.ignores(job))
     visible = keyed.filter(job => trial.model.is_visible(job.number))
     expect in_rows == visible.map(job => job.number)
     expect seen.all(number => in_rows.has(number))
-    seen = in_rows
+    seen = copy in_rows
 
     parked =
       trial.log.map(job => job.number).filter(number => trial.model.visibility(number) == :parked)

@@ -1,8 +1,11 @@
 // Rebuilds that have no key for an event which the live version applied or parked.
-import readmodel { Feed, Numbered }
+import readmodel { Feed, NoSuchVersion, Numbered, Rejected, Report }
 import ./bank { Balances, Event, account_of, add_up, add_up_within, hasty_feed, pay, release }
 
 const log: List<Numbered<Event>> = [pay(1, "ann", 500), pay(2, "bo", -200), pay(3, "ann", 100)]
+
+const takeover = Report<Text> { parked: [], took_over: true }
+const no_takeover = Report<Text> { parked: [], took_over: false }
 
 fn no_account(_event: Event) -> Text? { none }
 
@@ -68,4 +71,78 @@ test "no retry clears a dropped event, but a rebuild with a mended key function 
   expect not balances.retry(each(1, 2), add_up).took_over and balances.blocker == 2
   balances.rebuild(account_of, add_up)
   expect balances.apply(feed.replay(0, log)).took_over and balances.get("bo") == -200
+}
+
+test "a rebuild that drops a parked event takes batches, and takes over once it's allowed to" {
+  var feed = hasty_feed(), balances = with_bo_parked(edit feed)
+  balances.rebuild(all_but_bo, add_up_within(_, _, 0))
+  expect balances.apply(feed.replay(0, log)) == no_takeover and balances.blocker == 2
+  expect balances.next?.visibility(2) == :visible
+
+  expect balances.apply(release(edit feed, [pay(4, "ann", 50)])) == no_takeover
+  expect balances.get("ann") == 650 and balances.blocker == 2
+
+  expect balances.allow_dropping(2) == takeover and balances.live.version == 2
+  expect balances.get("ann") == 650 and balances.get("bo") is none
+  expect balances.live.parked() == [] and balances.is_visible(2)
+}
+
+test "a rebuild can be allowed to drop events that it hasn't reached" {
+  var feed = hasty_feed(), balances = with_bo_parked(edit feed)
+  balances.rebuild(all_but_bo, add_up_within(_, _, 0))
+  expect balances.allow_dropping(2) == no_takeover and balances.blocker is none
+  expect balances.apply(feed.replay(0, log)) == takeover and balances.get("ann") == 600
+}
+
+test "a rebuild that's started again has no permission, and gets none from another version's" {
+  var feed = hasty_feed(), balances = with_bo_parked(edit feed)
+  balances.rebuild(all_but_bo, add_up_within(_, _, 0))
+  _ = balances.allow_dropping(2)
+  expect balances.rebuild(all_but_bo, add_up_within(_, _, 0)) == 3
+  expect balances.apply(feed.replay(0, log)) == no_takeover and balances.blocker == 2
+  expect balances.allow_dropping(2) fails NoSuchVersion { version: 2 }
+  expect balances.allow_dropping(1) == no_takeover and balances.blocker == 2
+}
+
+test "a version that took over with permission doesn't pass it on" {
+  var feed = hasty_feed(), balances = with_bo_parked(edit feed)
+  balances.rebuild(all_but_bo, add_up)
+  _ = balances.allow_dropping(2)
+  expect balances.apply(feed.replay(0, log)) == takeover
+  balances.rebuild(no_account, add_up)
+  expect balances.apply(feed.replay(0, log)) == no_takeover and balances.blocker == 1
+}
+
+fn add_up_to(balance: Int?, event: Event, most: Int) -> Int? {
+  total = try add_up(balance, event)
+  if total > most { fail Rejected { reason: "too much" } }
+  total
+}
+
+test "permission doesn't excuse a parked event, and outlasts a retry" {
+  var feed = hasty_feed(), balances = with_bo_parked(edit feed)
+  balances.rebuild(all_but_bo, add_up_to(_, _, 550))
+  expect balances.apply(feed.replay(0, log)).parked.map(each => each.number) == [3]
+  expect balances.blocker == 2
+  expect balances.allow_dropping(2) == no_takeover and balances.blocker == 3
+  expect balances.next?.visibility(3) == :parked
+  expect balances.retry(2, add_up_within(_, _, 0)) == takeover and balances.get("ann") == 600
+}
+
+test "permission doesn't excuse a skipped event" {
+  without_late = [log[0], log[2]]
+  var feed = hasty_feed(), balances = Balances.new(account_of, add_up)
+  _ = release(edit feed, without_late)
+  _ = balances.apply(feed.replay(0, log))
+  balances.rebuild(no_account, add_up)
+  expect balances.apply(feed.replay(0, without_late)) == no_takeover and balances.blocker == 1
+  expect balances.allow_dropping(2) == no_takeover and balances.blocker == 2
+  expect balances.next?.visibility(2) == :skipped
+}
+
+test "with no events to catch up on, only the rebuild's own permission has it take over" {
+  var balances = Balances.new(account_of, add_up)
+  balances.rebuild(no_account, add_up)
+  expect balances.allow_dropping(1) == no_takeover and balances.live.version == 1
+  expect balances.allow_dropping(2) == takeover
 }

@@ -117,7 +117,13 @@ pub fn PlainView.stuck_on(self) -> List<Parked<Int>> {
   })
 }
 
-pub data PlainModel { live: PlainView, next: PlainView? = none, blocker: Int? = none }
+pub data PlainModel {
+  live: PlainView,
+  next: PlainView? = none,
+  blocker: Int? = none,
+  // The version that's allowed to drop jobs.
+  allowed: Int? = none,
+}
 
 // Returns whether the rebuild took over.
 pub fn PlainModel.settle(edit self) -> Bool {
@@ -128,7 +134,9 @@ pub fn PlainModel.settle(edit self) -> Bool {
   for number in 1..=@live.position {
     (was, now) = (@live.visibility(number), next.visibility(number))
     is_dropped = next.keyless.has(number) and keyed.has(number)
-    if is_dropped or (was == :visible and now != :visible) or (was == :parked and now == :skipped) {
+    if (is_dropped and @allowed != next.version)
+        or (was == :visible and now != :visible)
+        or (was == :parked and now == :skipped) {
       @blocker = number
       return false
     }
