@@ -17,11 +17,9 @@ pub type Model<Event: Owned + Copy, K: Key + Owned + Copy, Row: Owned + Copy> {
   // A write that's visible stays visible, and one that's parked is never lost. That covers a
   // takeover, after which `live` is the rebuild.
   claim every method { @live.has_all_of(old @live) }
-  // Nor does an event that was applied or parked lose its key, unless the caller allowed that.
-  claim every method { @live.drops_only_if_allowed(old @live) }
-  claim if @next is some(next) {
-    next.position <= @live.position and next.knows_first_drop(@live)
-  }
+  // Readers never get a version that dropped an event, unless the caller allowed it to.
+  claim @live.drops_only_if_allowed()
+  claim if @next is some(next) { next.position <= @live.position }
   // A blocker is the first event that a rebuild which has caught up really lacks.
   claim if @blocker is some(number) {
     @next is some(next) and next.position == @live.position and next.first_lacks(@live, number)
@@ -104,6 +102,18 @@ pub fn Model.apply(edit self, batch: Batch<Event>) -> Report<K> fails Behind {
   claim if succeeds and old @next is some(was) and not result.took_over {
     @next?.position
       == if batch.after <= was.position { max(was.position, batch.end()) } else { was.position }
+  }
+
+  // A rebuild drops just the events that only the live version has a key for, and didn't skip.
+  claim if succeeds and old @next is some(was) and batch.after <= was.position {
+    every numbered in batch.events {
+      if numbered.number > was.position {
+        (@next else @live).has_dropped(numbered.number)
+          == (not was.has_key_for(numbered.event)
+            and not (old @live).has_skipped(numbered.number)
+            and (old @live).has_key_for(numbered.event))
+      }
+    }
   }
 
   claim if succeeds { @is_settled() }

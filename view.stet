@@ -25,8 +25,8 @@ pub data Parked<K> { version: Version, key: K, number: Number, reason: Text }
 // A parked key's events, in order, starting with the one that failed.
 type Backlog<Event: Owned> { reason: Text, events: Deque<Numbered<Event>> }
 
-// A record, for proofs, of an event and the key that it was given.
-data Taken<Event: Owned, K> { event: Event, key: K? }
+// A record, for proofs, of an event, the key that it was given, and whether it was dropped.
+data Taken<Event: Owned, K> { event: Event, key: K?, is_dropped: Bool }
 
 pub type View<Event: Owned + Copy, K: Key + Owned + Copy, Row: Owned + Copy> {
   pub readonly version: Version,
@@ -82,8 +82,9 @@ pub type View<Event: Owned + Copy, K: Key + Owned + Copy, Row: Owned + Copy> {
   claim every number: Int {
     @taken.has(number) == (1 <= number <= @position and not covers(@skipped.list, number))
   }
+  claim if @first_dropped is some(first) { @has_dropped(first) }
   claim every number: Int {
-    if @taken.get(number) is some(taken) { @key_of(taken.event) == taken.key }
+    if @has_dropped(number) { @first_dropped is some(first) and first <= number }
   }
   // A write is visible just when it has been folded into its key's row, or has no key.
   claim every number: Number { @shows(number) == @has_folded(number) }
@@ -156,12 +157,10 @@ pub fn View.parked(self) -> List<Parked<K>> {
 // without permission.
 internal fn View.first_setback(self, live: View<Event, K, Row>) -> Number? {
   require @position == live.position
-  claim if @knows_first_drop(live) {
-    if result is some(number) {
-      @first_lacks(live, number)
-    } else {
-      @has_all_of(live) and @drops_only_if_allowed(live)
-    }
+  claim if result is some(number) {
+    @first_lacks(live, number)
+  } else {
+    @has_all_of(live) and @drops_only_if_allowed()
   }
 
   var setbacks = @held.keys().filter(number => live.visibility(number) == :visible)
@@ -209,7 +208,17 @@ internal fn View.advance(
     }
   }
 
-  claim if live is some(other) and (old self).knows_first_drop(other) { @knows_first_drop(other) }
+  // It drops just the events that it has no key for, and that the live version took and has one
+  // for.
+  claim every numbered in batch.events {
+    if numbered.number > old @position {
+      @has_dropped(numbered.number)
+        == (not @has_key_for(numbered.event)
+          and live is some(other)
+          and other.taken.has(numbered.number)
+          and other.has_key_for(numbered.event))
+    }
+  }
 
   var newly_parked = List<Parked<K>>()
   for numbered in batch.events {
@@ -232,20 +241,14 @@ fn View.take_next(
     Rows.apply failed _ or (@key_of(numbered.event) is some(key) and (old @backlogs).has(key))
   }
 
-  claim if live is some(other) and (old self).knows_first_drop(other) { @knows_first_drop(other) }
-
   if Gap.between(@position, numbered.number) is some(gap) { @skipped.push(gap) }
   @position = numbered.number
   its_key = @key_of(numbered.event)
-  @taken =
-    proof_only(@taken.with_entry(numbered.number, Taken { event: numbered.event, key: its_key }))
-  key = its_key else {
-    if @first_dropped is none and live is some(other) and other.gave_key_to(numbered) {
-      @first_dropped = numbered.number
-    }
-
-    return none
-  }
+  is_dropped = its_key is none and live is some(other) and other.gave_key_to(numbered)
+  if is_dropped and @first_dropped is none { @first_dropped = numbered.number }
+  spec taken = Taken { event: numbered.event, key: its_key, is_dropped }
+  @taken = proof_only(@taken.with_entry(numbered.number, taken))
+  key = try its_key
 
   if edit @backlogs.get(key) is some(backlog) {
     backlog.events.push_back(numbered)
@@ -267,8 +270,10 @@ fn View.take_next(
 fn View.gave_key_to(self, numbered: Numbered<Event>) -> Bool {
   numbered.number <= @position
     and not @skipped.has(numbered.number)
-    and @key_of(numbered.event) is not none
+    and @has_key_for(numbered.event)
 }
+
+internal fn View.has_key_for(self, event: Event) -> Bool { @key_of(event) is not none }
 
 // Carries on with another fold, which first gets each parked key's events. Returns the keys that
 // are still parked.
@@ -360,7 +365,7 @@ internal spec fn View.is_permitted(self, other: View<Event, K, Row>) -> Bool {
 }
 
 spec fn View.has_taken(self, number: Int, event: Event, key: K?) -> Bool {
-  identical(@taken.get(number), some(Taken { event, key }))
+  @taken.get(number) is some(taken) and identical(taken.event, event) and identical(taken.key, key)
 }
 
 // Whether the event with this number has been folded into its key's row, or has no key.
@@ -384,34 +389,21 @@ internal spec fn View.has_all_of(self, other: View<Event, K, Row>) -> Bool {
   every number: Number { not @lacks(other, number) }
 }
 
-// Whether this view has no key for an event that the other has applied or parked under one.
-spec fn View.drops(self, other: View<Event, K, Row>, number: Int) -> Bool {
-  here = @taken.get(number) else return false
-  there = other.taken.get(number) else return false
-  identical(here.event, there.event) and here.key is none and there.key is not none
+internal spec fn View.has_skipped(self, number: Int) -> Bool { covers(@skipped.list, number) }
+
+internal spec fn View.has_dropped(self, number: Int) -> Bool {
+  @taken.get(number) is some(taken) and taken.is_dropped
 }
 
-// This is the same as `drops`, unless a store gave the two views different events for this number.
-spec fn View.seems_to_drop(self, other: View<Event, K, Row>, number: Int) -> Bool {
-  here = @taken.get(number) else return false
-  there = other.taken.get(number) else return false
-  here.key is none and (there.key is not none or not identical(here.event, there.event))
-}
+spec fn View.wrongly_drops(self, number: Int) -> Bool { @has_dropped(number) and not @may_drop }
 
-internal spec fn View.drops_only_if_allowed(self, other: View<Event, K, Row>) -> Bool {
-  @may_drop or every number: Number { not @drops(other, number) }
-}
-
-internal spec fn View.knows_first_drop(self, other: View<Event, K, Row>) -> Bool {
-  first = @first_dropped else return every number: Number { not @drops(other, number) }
-  @seems_to_drop(other, first) and every number in 1..first { not @drops(other, number) }
+internal spec fn View.drops_only_if_allowed(self) -> Bool {
+  every number: Number { not @wrongly_drops(number) }
 }
 
 internal spec fn View.first_lacks(self, other: View<Event, K, Row>, first: Int) -> Bool {
-  (@lacks(other, first) or (not @may_drop and @seems_to_drop(other, first)))
-    and every number in 1..first {
-      not @lacks(other, number) and (@may_drop or not @drops(other, number))
-    }
+  (@lacks(other, first) or @wrongly_drops(first))
+    and every number in 1..first { not @lacks(other, number) and not @wrongly_drops(number) }
 }
 
 // Whether this view has taken each of the batch's events that's beyond `after`.
