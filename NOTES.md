@@ -1,19 +1,7 @@
 # Notes
 
 ## Open questions about the spec
-- **What becomes of an event that arrives after its gap was given up on?** Applying it could break
-  its key's order. It's reported as late and left out of the live views. A rebuild picks it up if a
-  replay with it in is what takes that rebuild past its number.
-- **What if an event has a wrong number, far ahead of the log?** It can't be told from a long gap.
-  So once the wait is over, every number below it is given up on and reported, and the real events
-  that follow are all late. No rebuild can finish either, since the store can't replay that number,
-  so it takes a new feed and new models. Only the store's own numbers should be passed in.
-- **Is a fold that panics an event that "fails"?** Only `Rejected` parks a key. A panic, such as an
-  overflow, stops the caller, and does so again when the log is fed in after a restart.
-- **Should a model check where its events come from?** It goes by numbers alone. It takes batches
-  from a second feed, or a replay with other events under the same numbers, without noticing.
-- **Who keeps the log and the views?** The caller's store keeps the log, and the views are in
-  memory. Nothing is saved, so after a restart the caller feeds the log in again from its start.
+None.
 
 ## Rules that must always hold
 1. A model never applies an event twice, however often it's delivered.
@@ -23,7 +11,8 @@
 5. A write is called visible only if the model has applied it, and from then on it stays visible.
 6. A rebuilt model takes over only when it has applied everything that the old one has.
 7. A rebuild never takes over while it drops an event, unless the caller allowed that for that very
-   version. It drops one that it has no key for, if the live version applied or parked it under a key.
+   version. It drops one that it has no key for, and that the live version applied or parked under
+   a key.
 8. A rebuild that drops nothing, or is allowed to, is held back only by being behind, or by an event
    that it parked or skipped.
 9. Memory doesn't grow with the number of events that have no key or are dropped.

@@ -75,17 +75,51 @@ demo/main.stet goes further, with two models, gaps and a retry.
 | `model.visibility(number)` | Says whether a write is `visible`, `pending`, `parked` or `skipped` in a gap. `is_visible` tests for the first. |
 | `model.retry(version, fold)` | Gives a version a mended fold, and tries its parked events again. To drop an event, have the fold return the row as it was. |
 | `model.rebuild(key_of, fold)` | Starts the next version, which takes over by itself. Replay to it from `model.replay_position()`. `cancel_rebuild()` drops it. |
-| `model.blocker` | The event that keeps a rebuild from taking over, though it has caught up. If it's parked there, retry that version, and if it was skipped, rebuild again. |
+| `model.blocker` | The event that keeps a rebuild from taking over, though it has caught up. It's the lowest number in the way, whether the rebuild parked, skipped or dropped it. |
+| `model.allow_dropping(version)` | Lets that rebuild drop events, both those it has passed and those to come, and reports whether it `took_over`. For the live version it does nothing, and for any other it fails with `NoSuchVersion`. |
 | `model.live`, `model.next` | The live version and the rebuild, each with its `version`, `position`, `rows()`, `parked()`, `is_parked(key)` and `visibility(number)`. |
 
-- **Fail, and don't panic.** Only `Rejected` parks a key. A panic in a fold isn't caught.
 - **Keep rows small,** since the fold makes a new row for each event. A model's versions share their
   key and row types, so use a variant if a row's shape changes.
 - **Give each `receive` all that your store has in `feed.open_gaps()`,** since the feed gives up on
   what it isn't given. If you read by the page, add one page after `feed.highest`, as the demo does.
   One page after `feed.position` isn't enough, because it can end before a gap that has filled.
 - **Memory** goes to the rows, the gaps, and the events that are waiting or parked. There's no limit
-  on those, so watch for keys that stay parked.
+  on those, so watch for keys that stay parked. Events that have no key or are dropped take none.
+
+## When a rebuild is blocked
+
+Readers keep the live version, and both versions go on taking batches. To find the reason, ask the
+rebuild about the number in `model.blocker`, with `model.next?.visibility(number)`.
+
+| It says | The reason | What to do |
+|-|-|-|
+| `parked` | The rebuild **parked** an event that's visible in the live version. `model.next?.parked()` lists its parked keys, with the fold's reasons. | Mend the fold, and `retry` the rebuild's version. |
+| `skipped` | The rebuild **skipped** a late event that the live version has. | Start the rebuild again, and replay from a store that has the event. |
+| `visible` | The rebuild **dropped** the event: it has no key for it, and the live version applied or parked it under one. | If that's a mistake, mend the key function and start the rebuild again. If you mean it, call `allow_dropping` with the rebuild's version. |
+
+An event isn't dropped if the live version had no key for it either, or skipped it. Nor is it if the
+rebuild gives it another key, or if its fold removes the row or leaves it as it was.
+
+`allow_dropping` needs no second replay. If the rebuild has caught up and nothing else is in its way,
+it takes over in that call, and the dropped events are then visible, even one that was parked. The
+permission covers every event that the rebuild drops, and none that it parked or skipped. A retry
+keeps it, and a later rebuild starts without it.
+
+## Limits
+
+- **Only `Rejected` parks a key.** A panic in a fold, such as an overflow, isn't caught, and happens
+  again when the log is fed in after a restart. So fail, and don't panic.
+- **Pass only your store's own numbers.** One that's far ahead of the log is a long gap, and isn't
+  refused. Once the wait is over, its event is released, every missing number below it is given up
+  on and reported, and the real events that follow are all late. No rebuild can finish either, since
+  your store can't replay that number. To recover, make a new feed and new models, and feed the log
+  in from its start.
+- **A model goes by numbers alone.** Give it one feed's batches, and have your store replay the same
+  event under the same number. Nothing checks either.
+- **A late event is reported, and only a replay picks it up,** to a rebuild or a model that hasn't
+  passed its number. A version that has passed it goes on calling it skipped.
+- **Nothing is saved,** for now. After a restart, feed the log in again from its start.
 
 ## What's proved
 
@@ -100,8 +134,13 @@ Of a model:
 - A write that's visible stays visible, and one that's parked stays so until it's visible. So a
   rebuild takes over only when it has applied, or has no key for, every event that the old version
   applied.
-- After `apply` or `retry`, a rebuild that has caught up has taken over, or else `blocker` is the
-  first event that it lacks.
+- A rebuild drops an event just when it has no key for it, the live version's key function has one,
+  and the live version didn't skip its number. A rebuild that has dropped one never takes over
+  unless it was allowed to.
+- `allow_dropping` gives its permission to the rebuild that it names, and for any other version
+  changes nothing. A rebuild starts without it, and no batch or retry changes it.
+- After `apply`, `retry` or its own `allow_dropping`, a rebuild that has caught up has taken over, or
+  else `blocker` is the first event that it lacks, or has dropped without permission.
 - A retry changes only the named version's fold. It leaves a key parked only on an event that the new
   fold rejects.
 - A batch is refused just when the model has missed an earlier one, and then nothing changes.
@@ -133,6 +172,8 @@ No index is out of range and no event number overflows, even the largest.
 - "Arrives" means that you pass it to `receive`. The feed can't know what else your store has.
 - A rebuild is compared with the old version by number. If your store replays a different event under
   the same number, nothing notices.
+- To tell whether the live version had a key for an event, its key function is asked again, about the
+  replayed event. That this finds just the events that it applied or parked is only tested.
 
 ## What's only tested
 
@@ -144,6 +185,7 @@ No index is out of range and no event number overflows, even the largest.
 - That a program with its own types can be released (test/importer.sh).
 - The speed. test/scale.stet runs a million events through each hard case, which takes about 0.1 to
   0.4 s a case.
+- That memory doesn't grow with the events that have no key or are dropped (test/memory.stet).
 
 tests/ checks the calls by example, with thousands of gaps and keys in one call, and against plain
 versions on random histories, which also look at what a reader gets.

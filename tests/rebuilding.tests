@@ -1,4 +1,4 @@
-import readmodel { Feed, NoSuchVersion, Numbered, Parked }
+import readmodel { Feed, Missing, NoSuchVersion, Numbered, Parked }
 import ./bank { Balances, Event, account_of, add_up, add_up_within, hasty_feed, pay, release }
 
 fn add_up_cents(cents: Int?, event: Event) -> Int? {
@@ -93,4 +93,13 @@ test "a fold for a version that was replaced or canceled is refused" {
   expect balances.apply(feed.replay(0, log)).took_over
   expect balances.retry(1, add_up) fails NoSuchVersion { version: 1 }
   expect balances.retry(9, add_up) fails NoSuchVersion { version: 9 }
+}
+
+test "after a number far ahead of the log, real events are late and no rebuild can finish" {
+  log = [pay(1, "ann", 1), pay(2, "ann", 2)]
+  var feed = hasty_feed(), balances = live_on(edit feed, [log[0], pay(9000, "bo", 5)])
+  expect feed.receive(log[1..], Clock.monotonic()).late == [2] and balances.get("bo") == 5
+  balances.rebuild(account_of, add_up)
+  expect not balances.apply(feed.replay(0, log)).took_over
+  expect feed.replay(2, []) fails Missing { number: 9000 }
 }
