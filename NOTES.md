@@ -8,7 +8,8 @@ None.
 2. A model applies each key's events in the order of their numbers.
 3. A gap is given up on only after the full wait, and every such gap is reported by number.
 4. An event that fails holds up its own key and no other, and none of that key's events is lost.
-5. A write is called visible only if the model has applied it, and from then on it stays visible.
+5. A write is called visible only if the model has applied it, and from then on it stays visible,
+   in that model and in any that's restored from a later save of it.
 6. A rebuilt model takes over only when it has applied everything that the old one has.
 7. A rebuild never takes over while it drops an event, unless the caller allowed that for that very
    version. It drops one that it has no key for, and that the live version applied or parked under
@@ -16,6 +17,15 @@ None.
 8. A rebuild that drops nothing, or is allowed to, is held back only by being behind, or by an event
    that it parked or skipped.
 9. Memory doesn't grow with the number of events that have no key or are dropped.
+10. Apart from the waits and a rebuild that's left out, a restored feed or model, given the same
+    functions, answers every later call just as the saved one would have.
+11. Whichever saves of one log are restored together, a model applies no event twice or out of order.
+12. A version is never restored from damaged bytes, or with another label's functions.
+13. Saving changes nothing. Restoring calls no key function or fold, retries nothing and never causes
+    a takeover.
+14. A save grows with the rows, the gaps and the events that are waiting or parked, and not with the
+    length of the log.
+15. A program that never saves needs no types that can be saved.
 
 ## Other rules
 - Every key waits behind a gap, since the missing event could belong to any of them.
@@ -33,7 +43,12 @@ None.
   stop it, but one that's parked in the old version and skipped in the rebuild does.
 - A takeover only happens in `apply`, `retry` or the rebuild's `allow_dropping`, even if the model has
   no events to catch up on.
-- Starting a rebuild drops any that's under way. A version's number is never used again.
+- Starting a rebuild drops any that's under way. A version's number is never used again, even if a
+  restore left that version out. Only one that was started after the save is forgotten.
 - A retry doesn't fold again the events that were already applied. That takes a rebuild.
 - A rebuild takes any batch that it has reached, so an old one that's applied again makes it skip
   that batch's gaps, even if they have filled since.
+- Damaged bytes are refused as damaged, whichever labels are offered.
+- A restored feed forgets the latest time that it was given, so any time will do for its first call.
+- A feed that's restored from an earlier save than a model may release an event that the model
+  skipped. The model goes on calling it skipped, and it isn't reported as late.
