@@ -49,14 +49,16 @@ pub NoSuchVersion is Shown {
   fn text(self) -> Text { "version {@version} is neither live nor being rebuilt" }
 }
 
+// The label stands for the two functions, and is only needed if the model will be saved.
 pub fn Model.new(
   take key_of: KeyOf<Event, K>,
   take fold: Fold<Event, Row>,
+  label: Str = "",
 ) -> Model<Event, K, Row> {
-  claim result.live.is_made_with(1, old key_of, old fold) and result.live.position == 0
+  claim result.live.is_made_with(1, label, old key_of, old fold) and result.live.position == 0
   claim result.next is none
 
-  Model { live: View.new(1, key_of, fold) }
+  Model { live: View.new(1, label, key_of, fold) }
 }
 
 // Returns a row of the live version. Readers never get one from a rebuild that hasn't taken over.
@@ -118,8 +120,8 @@ pub fn Model.apply(edit self, batch: Batch<Event>) -> Report<K> fails Behind {
 
   claim if succeeds { @is_settled() }
 
-  // Each version keeps its functions and its permission, and only the rebuild can replace the live
-  // one.
+  // Each version keeps its label, its functions and its permission, and only the rebuild can
+  // replace the live one.
   claim if succeeds and result.took_over {
     old @next is some(next) and @live.is_made_like(next) and @next is none
   } else {
@@ -180,15 +182,16 @@ pub fn Model.rebuild(
   edit self,
   take key_of: KeyOf<Event, K>,
   take fold: Fold<Event, Row>,
+  label: Str = "",
 ) -> ignorable Version {
   claim identical(@live, old @live) and result > old @newest_version
   claim @next is some(next)
-    and next.is_made_with(result, old key_of, old fold)
+    and next.is_made_with(result, label, old key_of, old fold)
     and next.position == 0
     and not next.is_allowed_to_drop()
 
   @newest_version = @newest_version.checked_add(1) else panic("no model is rebuilt 2^63 times")
-  @next = View.new(@newest_version, key_of, fold)
+  @next = View.new(@newest_version, label, key_of, fold)
   @blocker = none
   @newest_version
 }

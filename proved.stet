@@ -37,8 +37,8 @@ fn look_up_row(row: Int?, event: Int, rows: FoldTable) -> Int? {
   rows.get((row, event)) else fail Rejected { reason: "not in the table" }
 }
 
-pub fn new_model(keys: KeyTable, rows: FoldTable) -> Model<Int, Int, Int> {
-  Model.new(look_up_key(_, keys), look_up_row(_, _, rows))
+pub fn new_model(keys: KeyTable, rows: FoldTable, label: Str) -> Model<Int, Int, Int> {
+  Model.new(look_up_key(_, keys), look_up_row(_, _, rows), label)
 }
 
 pub fn read_model(model: Model<Int, Int, Int>, key: Int, number: Number) {
@@ -52,7 +52,7 @@ pub fn read_model(model: Model<Int, Int, Int>, key: Int, number: Number) {
 pub type Change =
   | apply(Batch<Int>)
   | retry(Version, FoldTable)
-  | rebuild(KeyTable, FoldTable)
+  | rebuild(KeyTable, FoldTable, Text)
   | allow_dropping(Version)
   | cancel
 
@@ -63,7 +63,9 @@ pub fn change_model(edit model: Model<Int, Int, Int>, changes: [Change]) {
       :retry(version, rows) => _ = model.retry(version, look_up_row(_, _, rows)) catch _ {
         continue
       }
-      :rebuild(keys, rows) => _ = model.rebuild(look_up_key(_, keys), look_up_row(_, _, rows))
+      :rebuild(keys, rows, label) => {
+        model.rebuild(look_up_key(_, keys), look_up_row(_, _, rows), label)
+      }
       :allow_dropping(version) => _ = model.allow_dropping(version) catch _ { continue }
       :cancel => model.cancel_rebuild()
     }

@@ -30,6 +30,8 @@ data Taken<Event: Owned, K> { event: Event, key: K?, is_dropped: Bool }
 
 pub type View<Event: Owned + Copy, K: Key + Owned + Copy, Row: Owned + Copy> {
   pub readonly version: Version,
+  // The caller's name for this version's key function and fold. It's empty if none was given.
+  pub readonly label: Text,
   // Every number up to this one is visible, parked or skipped.
   pub readonly position: Position = 0,
   key_of: KeyOf<Event, K>,
@@ -116,10 +118,11 @@ pub type View<Event: Owned + Copy, K: Key + Owned + Copy, Row: Owned + Copy> {
 
 internal fn View.new(
   version: Version,
+  label: Str,
   take key_of: KeyOf<Event, K>,
   take fold: Fold<Event, Row>,
 ) -> View<Event, K, Row> {
-  View { version, key_of, folded: Rows.new(fold) }
+  View { version, label, key_of, folded: Rows.new(fold) }
 }
 
 pub fn View.rows(self) -> read Map<K, Row> {
@@ -337,13 +340,17 @@ internal spec fn View.shows(self, number: Int) -> Bool {
 internal spec fn View.is_made_with(
   self,
   version: Int,
+  label: Str,
   key_of: read KeyOf<Event, K>,
   fold: read Fold<Event, Row>,
 ) -> Bool {
-  @version == version and identical(@key_of, key_of) and identical(@folded.fold, fold)
+  @version == version
+    and @label == label
+    and identical(@key_of, key_of)
+    and identical(@folded.fold, fold)
 }
 
-// Whether this is the same version as the other, with the same key function, fold and permission.
+// Whether this is the same version as the other, with the same label, functions and permission.
 internal spec fn View.is_made_like(self, other: View<Event, K, Row>) -> Bool {
   @is_mended(other, other.folded.fold)
 }
@@ -354,7 +361,7 @@ internal spec fn View.is_mended(
   other: View<Event, K, Row>,
   fold: read Fold<Event, Row>,
 ) -> Bool {
-  @is_made_with(other.version, other.key_of, fold) and @may_drop == other.may_drop
+  @is_made_with(other.version, other.label, other.key_of, fold) and @may_drop == other.may_drop
 }
 
 internal spec fn View.is_allowed_to_drop(self) -> Bool { @may_drop }

@@ -1,0 +1,22 @@
+// The labels that stand for a version's key function and fold.
+import ./bank { Balances, account_of, add_up, add_up_within, hasty_feed, pay, release }
+
+test "a version keeps its label through a retry and a takeover" {
+  log = [pay(1, "ann", 500), pay(2, "bo", -200)]
+  var feed = hasty_feed(), balances = Balances.new(account_of, add_up_within(_, _, 0), "strict")
+  _ = balances.apply(release(edit feed, log))
+  balances.rebuild(account_of, add_up, label: "lenient")
+  _ = balances.retry(1, add_up)
+  _ = balances.retry(2, add_up_within(_, _, 1000))
+  expect balances.live.label == "strict" and balances.next?.label == "lenient"
+  expect balances.apply(feed.replay(0, log)).took_over and balances.live.label == "lenient"
+}
+
+test "a rebuild has only the label that it's given, which may be the live version's" {
+  var balances = Balances.new(account_of, add_up, label: "sums")
+  balances.rebuild(account_of, add_up)
+  expect balances.next?.label == ""
+  balances.rebuild(account_of, add_up, label: "sums")
+  expect balances.next?.label == "sums" and balances.live.label == "sums"
+  expect Balances.new(account_of, add_up).live.label == ""
+}
