@@ -7,6 +7,7 @@
 pub module
 
 import ./batch
+import ./envelope
 import ./feed
 import ./gaps
 import ./model
@@ -34,3 +35,4 @@ pub type Rejected = rows.Rejected
 pub type Missing = feed.Missing
 pub type Behind = model.Behind
 pub type NoSuchVersion = model.NoSuchVersion
+pub type Damaged = envelope.Damaged

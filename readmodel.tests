@@ -3,4 +3,5 @@ test "each failure says what went wrong" {
   expect "{Missing { number: 7 }}" == "event 7 is missing from the replay"
   expect "{Behind { position: 7 }}" == "the model needs the events after number 7 first"
   expect "{NoSuchVersion { version: 2 }}" == "version 2 is neither live nor being rebuilt"
+  expect "{Damaged {}}" == "the save is damaged"
 }
