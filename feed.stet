@@ -1,9 +1,11 @@
 // Puts the events of one log in order, for any number of models, and decides when to give up on a
 // gap. Deciding that here means that each gap is waited on and reported once, for all the models.
+import bytes { Anywhere, Bytes }
 import sorted { SortedMap }
 import ./awaited { Awaited }
 import ./batch { Batch, Number, Numbered, Position, has_number, is_first_in }
-import ./gaps { Gap, Gaps, covers }
+import ./envelope { Damaged, seal, unseal }
+import ./gaps { Gap, Gaps, are_apart_before, covers }
 
 pub type Feed<Event: Owned + Copy> {
   // How long a gap is waited on, from when the first event beyond it arrives.
@@ -18,7 +20,8 @@ pub type Feed<Event: Owned + Copy> {
   waiting: SortedMap<Int, Event> = SortedMap.new(),
   // The gaps that they're waiting behind, so that listing those needn't visit every event.
   awaited: Awaited = Awaited.new(),
-  // Each rise of `highest` that's still ahead of `position`, oldest first.
+  // Each rise of `highest` that's still ahead of `position`, oldest first. A restored feed has
+  // none until it's first given a time.
   sightings: Deque<Sighting> = Deque(),
   given_up: Gaps = Gaps.new(),
 }
@@ -29,7 +32,8 @@ pub type Feed<Event: Owned + Copy> {
   claim every sighting in @sightings.items() { @waiting.has(sighting.highest) }
   claim is_rising(@sightings.items())
   claim every sighting in @sightings.items() { sighting.at <= @time }
-  claim @highest == (@sightings.last()?.highest else @position)
+  claim if @sightings.last() is some(latest) { latest.highest == @highest }
+  claim @highest == @position or @waiting.has(@highest)
   claim every entry in @waiting.entries() { entry.key <= @highest }
   claim every number: Int {
     @awaited.has(number) == (@position < number < @highest and not @waiting.has(number))
@@ -38,6 +42,16 @@ pub type Feed<Event: Owned + Copy> {
 
 // Every gap below `highest` has been known of since the time `at`, or longer.
 data Sighting { highest: Position, at: MonotonicTime }
+
+// What a save holds. The highest number and the open gaps follow from the waiting events.
+data SavedFeed<Event: Owned> {
+  position: Position,
+  waiting: List<Numbered<Event>>,
+  given_up: List<Gap>,
+}
+
+// With `is_saved`, the caller's own types are saved with their versions, and so can be upgraded.
+SavedFeed<Event: Bytes<For> + Owned> is Bytes { is_saved = true }
 
 pub data Received<Event: Owned> {
   // The events whose turn has come. Apply this to each model.
@@ -59,6 +73,23 @@ pub fn Feed.new(patience: Duration) -> Feed<Event> {
   claim result.patience == patience and result.position == 0 and result.highest == 0
 
   Feed { patience }
+}
+
+// Returns bytes for `restore`. It only fails for an event of a type that contains itself, and
+// that's nested too deeply to be read back.
+pub fn Feed.save<Event: Bytes<Anywhere> + Owned + Copy>(self) -> List<u8> fails TooDeep {
+  seal(:feed, @to_saved())
+}
+
+// Makes a feed that carries on from a save. Each open gap's full wait begins at the first time that
+// it's given.
+pub fn Feed.restore<Event: Bytes<Anywhere> + Owned + Copy>(
+  save: [u8],
+  patience: Duration,
+) -> Feed<Event> fails Damaged {
+  claim if succeeds { result.patience == patience and result.knows_no_time() }
+
+  Feed.from_saved(unseal<SavedFeed<Event>>(:feed, save), patience)
 }
 
 // Takes events in any order, and releases those whose turn has come. A repeated number is ignored.
@@ -83,10 +114,14 @@ pub fn Feed.receive(edit self, events: [Numbered<Event>], now: MonotonicTime) ->
     }
   }
 
+  // A wait begins when an event arrives, or in a restored feed's first call, and never earlier.
   claim every sighting in @sightings.items() {
     (old @sightings).items().has(sighting)
       or (sighting.at == @time and has_number(events, sighting.highest))
+      or (sighting.at == @time and sighting.highest == old @highest > (old self).highest_sighted())
   }
+
+  claim @highest_sighted() == @highest
 
   // Nor is it waited on for longer. A sighting stays until the feed has passed it, and none that's
   // left is due.
@@ -204,6 +239,33 @@ pub fn Feed.open_gaps(self) -> List<Gap> {
 // Returns every gap that has been given up on so far, in order.
 pub fn Feed.gaps_given_up(self) -> [Gap] { @given_up.list }
 
+fn Feed.to_saved(self) -> SavedFeed<Event> {
+  claim @matches(result) and result.is_sound()
+
+  SavedFeed {
+    position: @position,
+    waiting: @waiting.iter().map((number, event) => Numbered { number, event }),
+    given_up: @given_up.list,
+  }
+}
+
+fn Feed.from_saved(saved: SavedFeed<Event>, patience: Duration) -> Feed<Event> fails Damaged {
+  claim succeeds == saved.is_sound()
+  claim if succeeds { result.matches(saved) }
+  claim if succeeds { result.patience == patience and result.knows_no_time() }
+
+  position = saved.position
+  given_up = Gaps.before(position, saved.given_up) else fail Damaged {}
+  if saved.waiting.any(each => each.number <= position) { fail Damaged {} }
+
+  var feed = Feed<Event> { patience, position, highest: position, given_up }
+  feed.hold(saved.waiting)
+
+  // The first `receive` sights these events, since only it knows the time.
+  feed.sightings.clear()
+  feed
+}
+
 fn Feed.hold(edit self, events: [Numbered<Event>]) {
   claim @position == old @position and identical(@given_up, old @given_up)
   claim every number: Int {
@@ -216,15 +278,14 @@ fn Feed.hold(edit self, events: [Numbered<Event>]) {
   }
 
   claim every numbered in events { numbered.number <= @highest }
-  claim if @highest == old @highest {
+  claim @highest == old @highest or (@highest > old @highest and has_number(events, @highest))
+  claim if @highest == (old self).highest_sighted() {
     identical(@sightings, old @sightings)
   } else {
-    @highest > old @highest
-      and has_number(events, @highest)
-      and @sightings.items()
-        == (old @sightings).items() + [Sighting { highest: @highest, at: @time }]
+    @sightings.items() == (old @sightings).items() + [Sighting { highest: @highest, at: @time }]
   }
 
+  sighted = @highest_sighted()
   var highest = @highest
   for at, Numbered { number, event } in events {
     invariant highest == @highest or has_number(events[..at], highest)
@@ -244,9 +305,12 @@ fn Feed.hold(edit self, events: [Numbered<Event>]) {
     }
   }
 
-  if highest > @highest { @sightings.push_back(Sighting { highest, at: @time }) }
+  if highest > sighted { @sightings.push_back(Sighting { highest, at: @time }) }
   @highest = highest
 }
+
+// Returns the number below which every gap's wait has begun.
+fn Feed.highest_sighted(self) -> Position { @sightings.last()?.highest else @position }
 
 // Releases each event whose turn has come, and gives up on the gaps that are below `overdue`.
 fn Feed.release(edit self, overdue: Position) -> (Batch<Event>, List<Gap>) {
@@ -368,6 +432,26 @@ fn Feed.first_released_after(self, position: Position) -> Number {
 
   // A gap is only ever given up on to release the event that follows it.
   (@given_up.around(position + 1)?.last else position) + 1
+}
+
+// Whether some feed could have saved this.
+spec fn SavedFeed.is_sound(self) -> Bool {
+  are_apart_before(@position, @given_up) and every each in @waiting { each.number > @position }
+}
+
+// Whether this feed has just the position, the gaps and the waiting events that were saved.
+spec fn Feed.matches(self, saved: SavedFeed<Event>) -> Bool {
+  @position == saved.position
+    and @given_up.list == saved.given_up
+    and (every each in saved.waiting { @waiting.has(each.number) })
+    and every entry in @waiting.entries() {
+      is_first_in(saved.waiting, Numbered { number: entry.key, event: entry.value })
+    }
+}
+
+// Whether no wait has begun, and whatever time comes next will be the latest.
+spec fn Feed.knows_no_time(self) -> Bool {
+  @sightings.is_empty() and @time == MonotonicTime.distant_past()
 }
 
 // Whether this is the event that counts for its number, when these events are delivered.

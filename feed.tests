@@ -117,3 +117,51 @@ test "a replay that lacks a released event is refused" {
   expect feed.replay(2, []) fails Missing { number: 5 }
   expect feed.replay(5, events([7])) fails Missing { number: 6 }
 }
+
+// This has released 1, and has waited 4 s of its 5 for number 2.
+fn save_with_open_gap() -> List<u8> {
+  var feed = Feed<Text>.new(5s)
+  _ = feed.receive(events([1, 3]), at(1000s))
+  _ = feed.receive([], at(1004s))
+  feed.save()
+}
+
+test "a restored feed's full wait begins at the first time that it's given" {
+  start = each(0s, 1005s, 9000s)
+  var feed = Feed<Text>.restore(save_with_open_gap(), 5s)
+  gap = Gap { first: 2, last: 2 }
+  expect feed.position == 1 and feed.highest == 3 and feed.open_gaps() == [gap]
+  expect feed.receive([], at(start)).batch.events == []
+  expect feed.receive([], at(start + 4s)).batch.events == []
+  received = feed.receive([], at(start + 5s))
+  expect received.gaps == [gap] and received.batch.events == events([3])
+
+  feed = Feed<Text>.restore(feed.save(), 5s)
+  expect feed.gaps_given_up() == [gap]
+  too_late = feed.receive(events([2]), at(0s))
+  expect too_late.late == [2] and too_late.gaps == [] and too_late.batch.events == []
+}
+
+test "a gap that opens after a restore has a wait of its own" {
+  var feed = Feed<Text>.restore(save_with_open_gap(), 5s)
+  _ = feed.receive(events([5]), at(10s))
+  _ = feed.receive(events([7]), at(12s))
+  expect feed.receive([], at(15s)).batch.events == events([3, 5])
+  expect feed.receive([], at(17s)).batch.events == events([7])
+}
+
+test "a restored feed has the patience that it's given, and gives up on nothing by itself" {
+  var feed = Feed<Text>.restore(save_with_open_gap(), 0s)
+  expect feed.patience == 0s and feed.gaps_given_up() == []
+  expect feed.save() == save_with_open_gap()
+  expect feed.receive([], at(0s)).gaps == [Gap { first: 2, last: 2 }]
+}
+
+test "a save that no feed could have made is refused, though its checksum matches" {
+  saved = each(
+    SavedFeed<Text> { position: 3, waiting: events([3]), given_up: [] },
+    SavedFeed<Text> { position: 3, waiting: [], given_up: [Gap { first: 2, last: 3 }] },
+  )
+
+  expect Feed<Text>.restore(seal(:feed, saved), 5s) fails Damaged {}
+}

@@ -1,8 +1,11 @@
 // Runs of numbers for which no event came. A run of any length takes the same memory.
+import bytes { Bytes }
 import ./batch { Number, Position }
 
 // The numbers from `first` to `last`, both included.
 pub data Gap { first: Number, last: Number } where first <= last
+
+pub Gap is Bytes
 
 pub Gap is Shown {
   fn text(self) -> Text {
@@ -26,6 +29,29 @@ pub spec fn covers(gaps: [Gap], number: Int) -> Bool {
 }
 
 pub fn Gaps.new() -> Gaps { Gaps { list: [] } }
+
+// Returns none unless these gaps could be those of something that has reached this position.
+pub fn Gaps.before(position: Position, list: [Gap]) -> Gaps? {
+  claim (result is not none) == are_apart_before(position, list)
+  claim if result is some(gaps) { gaps.list == list }
+
+  var gaps = Gaps.new()
+  for at, gap in list {
+    invariant gaps.list == list[..at]
+
+    if gap.last >= position { return none }
+    if gaps.list.last() is some(previous) and previous.last >= gap.first - 1 { return none }
+    gaps.push(gap)
+  }
+
+  gaps
+}
+
+pub spec fn are_apart_before(position: Int, gaps: [Gap]) -> Bool {
+  every j in 0..gaps.size {
+    gaps[j].last < position and every i in 0..j { gaps[i].last + 1 < gaps[j].first }
+  }
+}
 
 pub fn Gaps.push(edit self, gap: Gap) {
   require @list.is_empty() or @list[@list.size - 1].last < gap.first - 1

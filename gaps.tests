@@ -24,3 +24,11 @@ test Gaps.first_outside {
   only(3, 5), Gaps.new() => 3
   Gaps.new(), only(3, 5) => none
 }
+
+test "saved gaps have to be in order, apart and before the position" {
+  (low, high) = (Gap { first: 2, last: 3 }, Gap { first: 5, last: 7 })
+  expect Gaps.before(8, [low, high])?.list == [low, high]
+  expect Gaps.before(7, [low, high]) is none
+  expect Gaps.before(8, [high, low]) is none
+  expect Gaps.before(8, [low, Gap { first: 4, last: 7 }]) is none
+}

@@ -22,6 +22,10 @@ pub fn replay(feed: Feed<Int>, after: Position, events: [Numbered<Int>]) -> Batc
   feed.replay(after, events)
 }
 
+pub fn save_feed(feed: Feed<Int>) -> List<u8> { feed.save() }
+
+pub fn restore_feed(save: [u8], patience: Duration) -> Feed<Int> { Feed.restore(save, patience) }
+
 pub fn read_feed(feed: Feed<Int>) {
   _ = feed.open_gaps()
   _ = feed.gaps_given_up()
