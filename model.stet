@@ -1,7 +1,9 @@
 // A read model: the version that readers see, and perhaps another that's being rebuilt beside it.
+import bytes { Anywhere, Bytes }
 import ./batch { Batch, Number, Position }
+import ./envelope { Damaged, seal, unseal }
 import ./rows { Fold }
-import ./view { KeyOf, Parked, Version, View, Visibility }
+import ./view { KeyOf, Parked, SavedView, Version, View, Visibility }
 
 pub type Model<Event: Owned + Copy, K: Key + Owned + Copy, Row: Owned + Copy> {
   // The version that readers see.
@@ -29,6 +31,27 @@ pub type Model<Event: Owned + Copy, K: Key + Owned + Copy, Row: Owned + Copy> {
   claim if @next is some(next) { @live.version < next.version == @newest_version }
   claim every method { @newest_version >= old @newest_version }
 
+// What a save holds. The blocker follows from the two versions.
+data SavedModel<Event: Owned, K: Key + Owned, Row: Owned> {
+  live: SavedView<Event, K, Row>,
+  next: SavedView<Event, K, Row>?,
+  newest_version: Version,
+}
+
+// With `is_saved`, the caller's own types are saved with their versions, and so can be upgraded.
+SavedModel<Event: Bytes<For> + Owned + Copy, K: Bytes<For> + Key + Owned + Copy, Row: Bytes<For> + Owned + Copy> is Bytes {
+  is_saved = true
+}
+
+// The functions that a restored version gets, if it has this label.
+pub data Offer<Event, K, Row> { label: Text, key_of: KeyOf<Event, K>, fold: Fold<Event, Row> }
+
+pub data Restored<Event: Owned + Copy, K: Key + Owned + Copy, Row: Owned + Copy> {
+  model: Model<Event, K, Row>,
+  // The rebuild that the model came back without, since its label wasn't offered.
+  left_out: NotOffered?,
+}
+
 pub data Report<K> {
   // The keys that this call parked, or retried and had to leave parked.
   parked: List<Parked<K>>,
@@ -49,6 +72,21 @@ pub NoSuchVersion is Shown {
   fn text(self) -> Text { "version {@version} is neither live nor being rebuilt" }
 }
 
+// This version can't be saved, since nothing would say which functions to restore it with.
+pub data NoLabel { version: Version }
+
+pub NoLabel is Shown {
+  fn text(self) -> Text { "version {@version} has no label" }
+}
+
+pub data NotOffered { version: Version, label: Text }
+
+pub NotOffered is Shown {
+  fn text(self) -> Text {
+    "version {@version} has the label \"{@label}\", which wasn't offered"
+  }
+}
+
 // The label stands for the two functions, and is only needed if the model will be saved.
 pub fn Model.new(
   take key_of: KeyOf<Event, K>,
@@ -59,6 +97,25 @@ pub fn Model.new(
   claim result.next is none
 
   Model { live: View.new(1, label, key_of, fold) }
+}
+
+// Returns bytes for `restore`. TooDeep is only for a value of a type that contains itself, and
+// that's nested too deeply to be read back.
+pub fn Model.save<Event: Bytes<Anywhere> + Owned + Copy, K: Bytes<Anywhere> + Key + Owned + Copy, Row: Bytes<Anywhere> + Owned + Copy>(
+  self,
+) -> List<u8> fails NoLabel | TooDeep {
+  seal(:model, @to_saved())
+}
+
+// Makes a model that carries on from a save. Each version gets the functions of the first offer
+// with its label, and none of them is called.
+pub fn Model.restore<Event: Bytes<Anywhere> + Owned + Copy, K: Bytes<Anywhere> + Key + Owned + Copy, Row: Bytes<Anywhere> + Owned + Copy>(
+  save: [u8],
+  offers: [Offer<Event, K, Row>],
+) -> Restored<Event, K, Row> fails Damaged | NotOffered {
+  claim if succeeds { result.model.has_functions_from(offers) }
+
+  Model.from_saved(unseal<SavedModel<Event, K, Row>>(:model, save), offers)
 }
 
 // Returns a row of the live version. Readers never get one from a rebuild that hasn't taken over.
@@ -236,6 +293,52 @@ pub fn Model.cancel_rebuild(edit self) {
   @blocker = none
 }
 
+fn Model.to_saved(self) -> SavedModel<Event, K, Row> fails NoLabel {
+  if @live.label.is_empty() { fail NoLabel { version: @live.version } }
+  if @next is some(next) and next.label.is_empty() { fail NoLabel { version: next.version } }
+  SavedModel { live: @live.to_saved(), next: @next?.to_saved(), newest_version: @newest_version }
+}
+
+fn Model.from_saved(
+  saved: SavedModel<Event, K, Row>,
+  offers: [Offer<Event, K, Row>],
+) -> Restored<Event, K, Row> fails Damaged | NotOffered {
+  claim if succeeds { result.model.has_functions_from(offers) }
+  claim if succeeds { result.model.live.matches(saved.live) }
+  claim if succeeds and result.model.next is some(next) {
+    saved.next is some(was) and next.matches(was)
+  }
+
+  newest_version = saved.newest_version
+  if saved.live.version > newest_version { fail Damaged {} }
+  if saved.live.first_dropped is not none and not saved.live.may_drop { fail Damaged {} }
+  if saved.next is some(was) {
+    if was.position > saved.live.position { fail Damaged {} }
+    if not (saved.live.version < was.version == newest_version) { fail Damaged {} }
+  }
+
+  live = restore_view(saved.live, offers)
+  rebuild = saved.next
+    else return Restored { model: Model { live, newest_version }, left_out: none }
+  next = restore_view(rebuild, offers) catch NotOffered(left_out) {
+    return Restored { model: Model { live, newest_version }, left_out }
+  }
+
+  blocker = if next.position == live.position { next.first_setback(live) } else { none }
+  Restored { model: Model { live, next, blocker, newest_version }, left_out: none }
+}
+
+fn restore_view<Event: Owned + Copy, K: Key + Owned + Copy, Row: Owned + Copy>(
+  saved: SavedView<Event, K, Row>,
+  offers: [Offer<Event, K, Row>],
+) -> View<Event, K, Row> fails Damaged | NotOffered {
+  claim if succeeds { result.matches(saved) and has_first_offer(result, offers) }
+
+  at = offers.find_where(offer => offer.label == saved.label)
+    else fail NotOffered { version: saved.version, label: saved.label }
+  View.from_saved(saved, offers[at].key_of, offers[at].fold)
+}
+
 fn Model.take_over_if_ready(edit self) -> Bool {
   next = @next else return false
   if next.position != @live.position { return false }
@@ -250,4 +353,20 @@ fn Model.take_over_if_ready(edit self) -> Bool {
 // A rebuild that hasn't taken over is either behind or blocked.
 spec fn Model.is_settled(self) -> Bool {
   if @next is some(next) { next.position < @live.position or @blocker is not none } else { true }
+}
+
+spec fn Model.has_functions_from(self, offers: [Offer<Event, K, Row>]) -> Bool {
+  has_first_offer(@live, offers)
+    and if @next is some(next) { has_first_offer(next, offers) } else { true }
+}
+
+// Whether this version has the functions of the first offer with its label.
+spec fn has_first_offer<Event: Owned + Copy, K: Key + Owned + Copy, Row: Owned + Copy>(
+  version: View<Event, K, Row>,
+  offers: [Offer<Event, K, Row>],
+) -> Bool {
+  any j in 0..offers.size {
+    version.is_made_with(version.version, offers[j].label, offers[j].key_of, offers[j].fold)
+      and every i in 0..j { offers[i].label != version.label }
+  }
 }

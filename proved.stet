@@ -8,7 +8,7 @@
 must only panic explicitly
 
 import ./readmodel {
-  Batch, Feed, Missing, Model, Number, Numbered, Position, Received, Rejected, Version,
+  Batch, Feed, Missing, Model, Number, Numbered, Offer, Position, Received, Rejected, Version,
 }
 
 pub fn new_feed(patience: Duration) -> Feed<Int> { Feed.new(patience) }
@@ -43,6 +43,16 @@ fn look_up_row(row: Int?, event: Int, rows: FoldTable) -> Int? {
 
 pub fn new_model(keys: KeyTable, rows: FoldTable, label: Str) -> Model<Int, Int, Int> {
   Model.new(look_up_key(_, keys), look_up_row(_, _, rows), label)
+}
+
+pub fn save_model(model: Model<Int, Int, Int>) -> List<u8> { model.save() }
+
+pub fn restore_model(save: [u8], tables: [(Text, KeyTable, FoldTable)]) -> Model<Int, Int, Int> {
+  offers = tables.map(((label, keys, rows)) => {
+    Offer<Int, Int, Int> { label, key_of: look_up_key(_, keys), fold: look_up_row(_, _, rows) }
+  })
+
+  Model.restore(save, offers).model
 }
 
 pub fn read_model(model: Model<Int, Int, Int>, key: Int, number: Number) {

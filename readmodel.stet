@@ -30,9 +30,13 @@ pub type Version = view.Version
 pub type Visibility = view.Visibility
 pub type Parked<K> = view.Parked<K>
 pub type Report<K> = model.Report<K>
+pub type Offer<Event, K, Row> = model.Offer<Event, K, Row>
+pub type Restored<Event, K, Row> = model.Restored<Event, K, Row>
 
 pub type Rejected = rows.Rejected
 pub type Missing = feed.Missing
 pub type Behind = model.Behind
 pub type NoSuchVersion = model.NoSuchVersion
+pub type NoLabel = model.NoLabel
+pub type NotOffered = model.NotOffered
 pub type Damaged = envelope.Damaged

@@ -24,23 +24,29 @@ pub data Applied<Event: Owned, K, Row> {
 }
 
 pub type Rows<Event: Owned + Copy, K: Key + Owned + Copy, Row: Owned + Copy> {
-  pub readonly by_key: Map<K, Row> = Map(),
+  pub readonly by_key: Map<K, Row>,
   pub readonly fold: Fold<Event, Row>,
-  // Each event that has been folded in, in the order in which that was done.
+  // The rows that were restored from a save, if any were.
+  pub readonly start: ProofOnly<Map<K, Row>>,
+  // Each event that has been folded in since, in the order in which that was done.
   pub readonly history: ProofOnly<List<Applied<Event, K, Row>>> = proof_only([]),
 }
-  // A key's row is the one that its latest event left, and a key with no events has none.
-  claim every key: K { identical(@by_key.get(key), row_after(@history, key)) }
+  // A key's row is the one that its latest event left, or else the one that it started with.
+  claim every key: K {
+    identical(@by_key.get(key), row_after(@start, @history, key))
+  }
   // Each event was folded into the row that the one before it left.
   claim every at in 0..@history.size {
-    identical(@history[at].before, row_after(@history[..at], @history[at].key))
+    identical(@history[at].before, row_after(@start, @history[..at], @history[at].key))
   }
   // The row that an event left is the one that its fold returns.
   claim every past in @history {
     past.fold(past.before, past.event) returns row and identical(past.after, row)
   }
 
-pub fn Rows.new(take fold: Fold<Event, Row>) -> Rows<Event, K, Row> { Rows { fold } }
+pub fn Rows.new(take by_key: Map<K, Row>, take fold: Fold<Event, Row>) -> Rows<Event, K, Row> {
+  Rows { start: proof_only(by_key), by_key, fold }
+}
 
 pub fn Rows.apply(edit self, key: K, numbered: Numbered<Event>) fails Rejected {
   spec before = (old @by_key).get(key)
@@ -82,13 +88,14 @@ pub spec fn Rows.has_applied(self, key: K, number: Int) -> Bool {
   any past in @history { past.key == key and past.number == number }
 }
 
-// Returns the row that the last of these events for this key left.
+// Returns the row that the last of these events for this key left, or else its row in `start`.
 pub spec fn row_after<Event: Owned + Copy, K: Key + Owned + Copy, Row: Owned + Copy>(
+  start: Map<K, Row>,
   history: [Applied<Event, K, Row>],
   key: K,
 ) -> Row? {
-  last = history.last() else return none
-  if last.key == key { last.after } else { row_after(history[..history.size - 1], key) }
+  last = history.last() else return start.get(key)
+  if last.key == key { last.after } else { row_after(start, history[..history.size - 1], key) }
 }
 
 // Returns the fold's reason for rejecting this event now, if it would. Only claims call this, but

@@ -1,5 +1,6 @@
 // One version of a read model: its rows, and a record of which events went into them.
 import ./batch { Batch, Number, Numbered, Position, has_number, is_ascending }
+import ./envelope { Damaged }
 import ./gaps { Gap, Gaps, covers }
 import ./rows { Fold, Rejected, Rows, row_after }
 
@@ -23,10 +24,23 @@ pub type Visibility =
 pub data Parked<K> { version: Version, key: K, number: Number, reason: Text }
 
 // A parked key's events, in order, starting with the one that failed.
-type Backlog<Event: Owned> { reason: Text, events: Deque<Numbered<Event>> }
+internal data Backlog<Event: Owned> { reason: Text, events: Deque<Numbered<Event>> }
 
-// A record, for proofs, of an event, the key that it was given, and whether it was dropped.
-data Taken<Event: Owned, K> { event: Event, key: K?, is_dropped: Bool }
+// A record, for proofs, of an event, the key that it was given, and whether it was dropped. A save
+// doesn't keep the events that are visible, so after a restore those have neither event nor key.
+data Taken<Event: Owned, K> { event: Event?, key: K?, is_dropped: Bool }
+
+// What a save holds of a view.
+internal data SavedView<Event: Owned, K: Key + Owned, Row: Owned> {
+  version: Version,
+  label: Text,
+  position: Position,
+  rows: Map<K, Row>,
+  backlogs: Map<K, Backlog<Event>>,
+  skipped: List<Gap>,
+  first_dropped: Number?,
+  may_drop: Bool,
+}
 
 pub type View<Event: Owned + Copy, K: Key + Owned + Copy, Row: Owned + Copy> {
   pub readonly version: Version,
@@ -88,7 +102,8 @@ pub type View<Event: Owned + Copy, K: Key + Owned + Copy, Row: Owned + Copy> {
   claim every number: Int {
     if @has_dropped(number) { @first_dropped is some(first) and first <= number }
   }
-  // A write is visible just when it has been folded into its key's row, or has no key.
+  // A write is visible just when it has been folded into its key's row, has no key, or was visible
+  // in the save that this view was restored from.
   claim every number: Number { @shows(number) == @has_folded(number) }
   // Only the events that were taken are applied or parked, and each under its own key.
   claim every past in @folded.history { @has_taken(past.number, past.event, past.key) }
@@ -122,7 +137,103 @@ internal fn View.new(
   take key_of: KeyOf<Event, K>,
   take fold: Fold<Event, Row>,
 ) -> View<Event, K, Row> {
-  View { version, label, key_of, folded: Rows.new(fold) }
+  View { version, label, key_of, folded: Rows.new(Map(), fold) }
+}
+
+internal fn View.to_saved(self) -> SavedView<Event, K, Row> {
+  claim @matches(result)
+
+  SavedView {
+    version: @version,
+    label: @label,
+    position: @position,
+    rows: @folded.by_key,
+    backlogs: @backlogs,
+    skipped: @skipped.list,
+    first_dropped: @first_dropped,
+    may_drop: @may_drop,
+  }
+}
+
+// Fails if no view could have saved this.
+internal fn View.from_saved(
+  saved: SavedView<Event, K, Row>,
+  take key_of: KeyOf<Event, K>,
+  take fold: Fold<Event, Row>,
+) -> View<Event, K, Row> fails Damaged {
+  claim if succeeds { result.matches(saved) }
+  claim if succeeds {
+    result.is_made_with(saved.version, saved.label, old key_of, old fold)
+  }
+
+  position = saved.position
+  skipped = Gaps.before(position, saved.skipped) else fail Damaged {}
+  held = keys_by_number(saved.backlogs) else fail Damaged {}
+  if held.any((number, _) => number > position or skipped.has(number)) { fail Damaged {} }
+  if saved.first_dropped is some(first) and (first > position or skipped.has(first)) {
+    fail Damaged {}
+  }
+
+  View {
+    version: saved.version,
+    label: saved.label,
+    position,
+    key_of,
+    folded: Rows.new(saved.rows, fold),
+    backlogs: saved.backlogs,
+    held,
+    skipped,
+    first_dropped: saved.first_dropped,
+    may_drop: saved.may_drop,
+    taken: proof_only(saved.taken_up_to(position, held)),
+  }
+}
+
+// Returns the key of each of these events, or none if a backlog is empty, is out of order or shares
+// a number with another.
+fn keys_by_number<Event: Owned + Copy, K: Key + Owned + Copy>(
+  backlogs: Map<K, Backlog<Event>>,
+) -> Map<Number, K>? {
+  claim if result is some(held) {
+    every key, backlog in backlogs { backlog.is_listed(key, held) }
+  }
+
+  claim if result is some(held) { lists_only(held, backlogs) }
+
+  var held = Map<Number, K>()
+  for key, backlog in backlogs {
+    invariant lists_only(held, backlogs)
+
+    for at in 0..backlog.events.size {
+      invariant lists_only(held, backlogs)
+
+      held[backlog.events[at].number] = key
+    }
+  }
+
+  for key, backlog in backlogs {
+    if not backlog.is_sound(key, held) { return none }
+  }
+
+  held
+}
+
+fn Backlog.is_sound<Event: Owned, K: Key + Owned + Copy>(
+  self,
+  key: K,
+  held: Map<Number, K>,
+) -> Bool {
+  claim if result { @is_listed(key, held) }
+
+  for at in 0..@events.size {
+    invariant is_ascending(@events.items()[..at])
+    invariant every numbered in @events.items()[..at] { held.get(numbered.number) == key }
+
+    if at > 0 and @events[at - 1].number >= @events[at].number { return false }
+    if held.get(@events[at].number) != key { return false }
+  }
+
+  @events.size > 0
 }
 
 pub fn View.rows(self) -> read Map<K, Row> {
@@ -249,7 +360,7 @@ fn View.take_next(
   its_key = @key_of(numbered.event)
   is_dropped = its_key is none and live is some(other) and other.gave_key_to(numbered)
   if is_dropped and @first_dropped is none { @first_dropped = numbered.number }
-  spec taken = Taken { event: numbered.event, key: its_key, is_dropped }
+  spec taken = Taken { event: some(numbered.event), key: its_key, is_dropped }
   @taken = proof_only(@taken.with_entry(numbered.number, taken))
   key = try its_key
 
@@ -372,10 +483,13 @@ internal spec fn View.is_permitted(self, other: View<Event, K, Row>) -> Bool {
 }
 
 spec fn View.has_taken(self, number: Int, event: Event, key: K?) -> Bool {
-  @taken.get(number) is some(taken) and identical(taken.event, event) and identical(taken.key, key)
+  @taken.get(number) is some(taken)
+    and identical(taken.event, some(event))
+    and identical(taken.key, key)
 }
 
-// Whether the event with this number has been folded into its key's row, or has no key.
+// Whether the event with this number has been folded into its key's row, has no key, or was
+// restored as visible.
 internal spec fn View.has_folded(self, number: Int) -> Bool {
   taken = @taken.get(number) else return false
   key = taken.key else return true
@@ -383,7 +497,9 @@ internal spec fn View.has_folded(self, number: Int) -> Bool {
 }
 
 // Returns the row that the fold returned for the latest event that was applied to this key.
-internal spec fn View.row_of(self, key: K) -> Row? { row_after(@folded.history, key) }
+internal spec fn View.row_of(self, key: K) -> Row? {
+  row_after(@folded.start, @folded.history, key)
+}
 
 // Whether the other view shows this write and this one doesn't, or has taken it and this one
 // hasn't.
@@ -417,7 +533,7 @@ internal spec fn View.first_lacks(self, other: View<Event, K, Row>, first: Int) 
 internal spec fn View.has_taken_batch(self, batch: Batch<Event>, after: Int) -> Bool {
   every numbered in batch.events {
     if numbered.number > after {
-      identical(@taken.get(numbered.number)?.event, some(numbered.event))
+      @taken.get(numbered.number) is some(taken) and identical(taken.event, some(numbered.event))
     }
   }
 }
@@ -432,4 +548,80 @@ spec fn View.changes_only(self, key: K, earlier: View<Event, K, Row>) -> Bool {
       or (identical(@backlogs.get(other), earlier.backlogs.get(other))
         and identical(@folded.by_key.get(other), earlier.folded.by_key.get(other)))
   }
+}
+
+// Whether this view has just what was saved.
+internal spec fn View.matches(self, saved: SavedView<Event, K, Row>) -> Bool {
+  @version == saved.version
+    and @label == saved.label
+    and @position == saved.position
+    and identical(@folded.by_key, saved.rows)
+    and identical(@backlogs, saved.backlogs)
+    and @skipped.list == saved.skipped
+    and @first_dropped == saved.first_dropped
+    and @may_drop == saved.may_drop
+}
+
+// Whether this has events, which are in order, and which `held` gives this key.
+spec fn Backlog.is_listed<Event: Owned, K: Key + Owned + Copy>(
+  self,
+  key: K,
+  held: Map<Number, K>,
+) -> Bool {
+  @events.size > 0
+    and is_ascending(@events.items())
+    and every numbered in @events.items() { held.get(numbered.number) == key }
+}
+
+spec fn lists_only<Event: Owned + Copy, K: Key + Owned + Copy>(
+  held: Map<Number, K>,
+  backlogs: Map<K, Backlog<Event>>,
+) -> Bool {
+  every number, key in held {
+    backlogs.get(key) is some(backlog) and has_number(backlog.events.items(), number)
+  }
+}
+
+// Returns the records that a restored view starts with, for the numbers up to `last`.
+spec fn SavedView.taken_up_to<Event: Owned + Copy, K: Key + Owned + Copy, Row: Owned>(
+  self,
+  last: Position,
+  held: Map<Number, K>,
+) -> SpecMap<Int, Taken<Event, K>> {
+  claim every number: Int {
+    result.has(number) == (1 <= number <= last and not covers(@skipped, number))
+  }
+
+  claim every number: Number {
+    if result.has(number) {
+      identical(result.get(number), some(@record_of(number, held)))
+    }
+  }
+
+  if last == 0 { return SpecMap<Int, Taken<Event, K>>() }
+  earlier = @taken_up_to(last - 1, held)
+  if covers(@skipped, last) { earlier } else { earlier.with_entry(last, @record_of(last, held)) }
+}
+
+spec fn SavedView.record_of<Event: Owned + Copy, K: Key + Owned + Copy, Row: Owned>(
+  self,
+  number: Number,
+  held: Map<Number, K>,
+) -> Taken<Event, K> {
+  Taken {
+    event: @parked_event(number, held),
+    key: held.get(number),
+    is_dropped: @first_dropped == number,
+  }
+}
+
+spec fn SavedView.parked_event<Event: Owned + Copy, K: Key + Owned + Copy, Row: Owned>(
+  self,
+  number: Number,
+  held: Map<Number, K>,
+) -> Event? {
+  key = held.get(number) else return none
+  backlog = @backlogs.get(key) else return none
+  at = backlog.events.items().find_where(each => each.number == number) else return none
+  some(backlog.events.items()[at].event)
 }
