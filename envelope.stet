@@ -18,10 +18,9 @@ pub Damaged is Shown {
 
 const checksum_size = 4
 
-// It only fails for a type that contains itself, with a value that's too deep to be read back.
-pub fn seal<T: Bytes<Anywhere>>(kind: Kind, contents: T) -> List<u8> fails TooDeep {
+pub fn seal<T: Bytes<Anywhere>>(kind: Kind, contents: T) -> List<u8> {
   var save: List<u8> = [kind.mark]
-  bytes.encode_deep_to(contents, edit save)
+  bytes.encode_to(contents, edit save)
   save.put_le32(crc.crc32(0, save))
   save
 }

@@ -35,16 +35,3 @@ test "a save of the wrong length is refused, even if its checksum matches" {
     }
   }
 }
-
-type Tree = leaf | branch(List<Tree>)
-
-fn tree(depth: Int) -> Tree {
-  if depth == 0 { :leaf } else { :branch([tree(depth - 1)]) }
-}
-
-Tree is Bytes
-
-test "a type that contains itself is saved, unless it couldn't be read back" {
-  expect unseal<Tree>(:model, seal(:model, tree(50))) == tree(50)
-  expect seal(:model, tree(300)) fails TooDeep {}
-}

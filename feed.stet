@@ -6,6 +6,7 @@ import ./awaited { Awaited }
 import ./batch { Batch, Number, Numbered, Position, has_number, is_first_in }
 import ./envelope { Damaged, seal, unseal }
 import ./gaps { Gap, Gaps, are_apart_before, covers }
+import ./packed { Packed, pack_events, unpack_events }
 
 pub type Feed<Event: Owned + Copy> {
   // How long a gap is waited on, from when the first event beyond it arrives.
@@ -50,8 +51,10 @@ data SavedFeed<Event: Owned> {
   given_up: List<Gap>,
 }
 
-// With `is_saved`, the caller's own types are saved with their versions, and so can be upgraded.
-SavedFeed<Event: Bytes<For> + Owned> is Bytes { is_saved = true }
+// A SavedFeed as it's written.
+data PackedFeed { position: Position, waiting: Packed, given_up: List<Gap> }
+
+PackedFeed is Bytes
 
 pub data Received<Event: Owned> {
   // The events whose turn has come. Apply this to each model.
@@ -78,7 +81,7 @@ pub fn Feed.new(patience: Duration) -> Feed<Event> {
 // Returns bytes for `restore`. It only fails for an event of a type that contains itself, and
 // that's nested too deeply to be read back.
 pub fn Feed.save<Event: Bytes<Anywhere> + Owned + Copy>(self) -> List<u8> fails TooDeep {
-  seal(:feed, @to_saved())
+  seal(:feed, @to_saved().pack())
 }
 
 // Makes a feed that carries on from a save. Each open gap's full wait begins at the first time that
@@ -89,7 +92,7 @@ pub fn Feed.restore<Event: Bytes<Anywhere> + Owned + Copy>(
 ) -> Feed<Event> fails Damaged {
   claim if succeeds { result.patience == patience and result.knows_no_time() }
 
-  Feed.from_saved(unseal<SavedFeed<Event>>(:feed, save), patience)
+  Feed.from_saved(unseal<PackedFeed>(:feed, save).unpack<Event>(), patience)
 }
 
 // Takes events in any order, and releases those whose turn has come. A repeated number is ignored.
@@ -264,6 +267,15 @@ fn Feed.from_saved(saved: SavedFeed<Event>, patience: Duration) -> Feed<Event> f
   // The first `receive` sights these events, since only it knows the time.
   feed.sightings.clear()
   feed
+}
+
+fn SavedFeed.pack<Event: Bytes<Anywhere> + Owned + Copy>(self) -> PackedFeed fails TooDeep {
+  PackedFeed { position: @position, waiting: pack_events(@waiting), given_up: @given_up }
+}
+
+fn PackedFeed.unpack<Event: Bytes<Anywhere> + Owned + Copy>(self) -> SavedFeed<Event>
+    fails Damaged {
+  SavedFeed { position: @position, waiting: unpack_events<Event>(@waiting), given_up: @given_up }
 }
 
 fn Feed.hold(edit self, events: [Numbered<Event>]) {

@@ -163,5 +163,5 @@ test "a save that no feed could have made is refused, though its checksum matche
     SavedFeed<Text> { position: 3, waiting: [], given_up: [Gap { first: 2, last: 3 }] },
   )
 
-  expect Feed<Text>.restore(seal(:feed, saved), 5s) fails Damaged {}
+  expect Feed<Text>.restore(seal(:feed, saved.pack()), 5s) fails Damaged {}
 }

@@ -3,7 +3,7 @@ import bytes { Anywhere, Bytes }
 import ./batch { Batch, Number, Position }
 import ./envelope { Damaged, seal, unseal }
 import ./rows { Fold }
-import ./view { KeyOf, Parked, SavedView, Version, View, Visibility }
+import ./view { KeyOf, PackedView, Parked, SavedView, Version, View, Visibility }
 
 pub type Model<Event: Owned + Copy, K: Key + Owned + Copy, Row: Owned + Copy> {
   // The version that readers see.
@@ -38,10 +38,10 @@ data SavedModel<Event: Owned, K: Key + Owned, Row: Owned> {
   newest_version: Version,
 }
 
-// With `is_saved`, the caller's own types are saved with their versions, and so can be upgraded.
-SavedModel<Event: Bytes<For> + Owned + Copy, K: Bytes<For> + Key + Owned + Copy, Row: Bytes<For> + Owned + Copy> is Bytes {
-  is_saved = true
-}
+// A SavedModel as it's written.
+data PackedModel { live: PackedView, next: PackedView?, newest_version: Version }
+
+PackedModel is Bytes
 
 // The functions that a restored version gets, if it has this label.
 pub data Offer<Event, K, Row> { label: Text, key_of: KeyOf<Event, K>, fold: Fold<Event, Row> }
@@ -104,7 +104,8 @@ pub fn Model.new(
 pub fn Model.save<Event: Bytes<Anywhere> + Owned + Copy, K: Bytes<Anywhere> + Key + Owned + Copy, Row: Bytes<Anywhere> + Owned + Copy>(
   self,
 ) -> List<u8> fails NoLabel | TooDeep {
-  seal(:model, @to_saved())
+  SavedModel { live, next, newest_version } = @to_saved()
+  seal(:model, PackedModel { live: live.pack(), next: next?.pack(), newest_version })
 }
 
 // Makes a model that carries on from a save. Each version gets the functions of the first offer
@@ -115,7 +116,10 @@ pub fn Model.restore<Event: Bytes<Anywhere> + Owned + Copy, K: Bytes<Anywhere> +
 ) -> Restored<Event, K, Row> fails Damaged | NotOffered {
   claim if succeeds { result.model.has_functions_from(offers) }
 
-  Model.from_saved(unseal<SavedModel<Event, K, Row>>(:model, save), offers)
+  packed = unseal<PackedModel>(:model, save)
+  live = packed.live.unpack<Event, K, Row>()
+  next = packed.next?.unpack<Event, K, Row>()
+  Model.from_saved(SavedModel { live, next, newest_version: packed.newest_version }, offers)
 }
 
 // Returns a row of the live version. Readers never get one from a rebuild that hasn't taken over.

@@ -1,7 +1,9 @@
 // One version of a read model: its rows, and a record of which events went into them.
+import bytes { Anywhere, Bytes }
 import ./batch { Batch, Number, Numbered, Position, has_number, is_ascending }
 import ./envelope { Damaged }
 import ./gaps { Gap, Gaps, covers }
+import ./packed { Packed, pack, pack_events, unpack, unpack_events }
 import ./rows { Fold, Rejected, Rows, row_after }
 
 // Returns the key of the row that an event belongs to, or none if the model has no use for it.
@@ -41,6 +43,22 @@ internal data SavedView<Event: Owned, K: Key + Owned, Row: Owned> {
   first_dropped: Number?,
   may_drop: Bool,
 }
+
+// A SavedView as it's written.
+internal data PackedView {
+  version: Version,
+  label: Text,
+  position: Position,
+  rows: Packed,
+  backlogs: Packed,
+  skipped: List<Gap>,
+  first_dropped: Number?,
+  may_drop: Bool,
+}
+
+data PackedBacklog { reason: Text, events: Packed }
+
+PackedBacklog is Bytes
 
 pub type View<Event: Owned + Copy, K: Key + Owned + Copy, Row: Owned + Copy> {
   pub readonly version: Version,
@@ -186,6 +204,46 @@ internal fn View.from_saved(
     first_dropped: saved.first_dropped,
     may_drop: saved.may_drop,
     taken: proof_only(saved.taken_up_to(position, held)),
+  }
+}
+
+internal fn SavedView.pack<Event: Bytes<Anywhere> + Owned + Copy, K: Bytes<Anywhere> + Key + Owned + Copy, Row: Bytes<Anywhere> + Owned + Copy>(
+  self,
+) -> PackedView fails TooDeep {
+  var backlogs = Map<K, PackedBacklog>()
+  for key, Backlog { reason, events } in @backlogs {
+    backlogs[key] = PackedBacklog { reason, events: pack_events(events.map(each => each)) }
+  }
+
+  PackedView {
+    version: @version,
+    label: @label,
+    position: @position,
+    rows: pack(@rows),
+    backlogs: pack(backlogs),
+    skipped: @skipped,
+    first_dropped: @first_dropped,
+    may_drop: @may_drop,
+  }
+}
+
+internal fn PackedView.unpack<Event: Bytes<Anywhere> + Owned + Copy, K: Bytes<Anywhere> + Key + Owned + Copy, Row: Bytes<Anywhere> + Owned + Copy>(
+  self,
+) -> SavedView<Event, K, Row> fails Damaged {
+  var backlogs = Map<K, Backlog<Event>>()
+  for key, PackedBacklog { reason, events } in unpack<Map<K, PackedBacklog>>(@backlogs) {
+    backlogs[key] = Backlog { reason, events: Deque.of(unpack_events<Event>(events)) }
+  }
+
+  SavedView {
+    version: @version,
+    label: @label,
+    position: @position,
+    rows: unpack<Map<K, Row>>(@rows),
+    backlogs,
+    skipped: @skipped,
+    first_dropped: @first_dropped,
+    may_drop: @may_drop,
   }
 }
 
