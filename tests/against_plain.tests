@@ -1,7 +1,8 @@
 // Runs the package and the plain versions side by side, through random histories.
 import random { Rng }
 import readmodel {
-  Batch, Behind, Feed, Gap, Missing, Model, NoSuchVersion, Numbered, Parked, Rejected, Report, View,
+  Batch, Behind, Feed, Gap, Missing, Model, NoSuchVersion, NotOffered, Numbered, Offer, Parked,
+  Rejected, Report, View,
 }
 import ./plain { Job, PlainFeed, PlainModel, PlainView, Rules, too_hard }
 
@@ -26,6 +27,13 @@ fn ignored_owner(edit rng: Rng) -> Int { max(rng.below(4) - 1, 0) }
 fn fold(row: List<Int>?, job: Job, skill: Int) -> List<Int>? {
   if job.difficulty > skill { fail Rejected { reason: too_hard(job, skill) } }
   (row else []) + [job.number]
+}
+
+fn label_of(version: Int) -> Text { "rules {version}" }
+
+fn offer_for(view: PlainView) -> Offer<Job, Int, List<Int>> {
+  rules = view.rules
+  Offer { label: label_of(view.version), key_of: key_of(_, rules), fold: fold(_, _, rules.skill) }
 }
 
 fn numbers_in(gaps: [Gap]) -> List<Int> {
@@ -66,7 +74,7 @@ fn Trial.new(seed: u64, shape: Shape) -> Trial {
     rng,
     log,
     feed: Feed.new(1s * patience),
-    model: Model.new(key_of(_, rules), fold(_, _, rules.skill)),
+    model: Model.new(key_of(_, rules), fold(_, _, rules.skill), label_of(1)),
     plain_feed: PlainFeed { patience },
     plain: PlainModel { live: PlainView { version: 1, rules } },
     rules: Map.of_pairs([(1, rules)]),
@@ -78,13 +86,15 @@ fn Trial.events(self, numbers: [Int]) -> List<Numbered<Job>> {
 }
 
 fn Trial.step(edit self) {
-  match @rng.below(22) {
+  match @rng.below(24) {
     0..=6 => @receive()
     7..=14 => @replay()
     15 => if @rng.choice(@batches) is some(batch) { @apply(copy batch) }
     16 | 17 => @retry()
     18 => @rebuild()
     19 | 20 => @allow_dropping()
+    21 => @restart_feed()
+    22 => @restart_model()
     else => if @rng.below(4) == 0 {
       @model.cancel_rebuild()
       @plain = PlainModel { live: @plain.live }
@@ -176,8 +186,8 @@ fn Trial.rebuild(edit self) {
     skill: @rng.below(3),
   }
 
-  version = @model.rebuild(key_of(_, rules), fold(_, _, rules.skill))
-  expect version > (@plain.next?.version else @plain.live.version)
+  version = @rules.size + 1
+  expect @model.rebuild(key_of(_, rules), fold(_, _, rules.skill), label_of(version)) == version
   @rules[version] = rules
   @plain = PlainModel { live: @plain.live, next: PlainView { version, rules } }
 }
@@ -195,6 +205,30 @@ fn Trial.allow_dropping(edit self) {
     expect @model.allow_dropping(version) fails NoSuchVersion(refused)
       and refused.version == version
   }
+}
+
+// The new process has another clock, and perhaps another patience.
+fn Trial.restart_feed(edit self) {
+  patience = @rng.below(4)
+  @second = @rng.below(100)
+  @feed = Feed<Job>.restore(@feed.save(), 1s * patience)
+  @plain_feed.restart(patience)
+}
+
+// Now and then, the rebuild's label isn't offered.
+fn Trial.restart_model(edit self) {
+  var offers = [offer_for(@plain.live)].list(), left_out: NotOffered? = none
+  if @plain.next is some(next) and @rng.below(5) == 0 {
+    left_out = NotOffered { version: next.version, label: label_of(next.version) }
+    @plain = PlainModel { live: @plain.live }
+  }
+
+  if @plain.next is some(next) { offers.push(offer_for(next)) }
+  @rng.shuffle(edit offers)
+  restored = Model<Job, Int, List<Int>>.restore(@model.save(), offers)
+  expect restored.left_out == left_out
+  expect restored.model.live.rows().keys() == @model.live.rows().keys()
+  @model = take restored.model
 }
 
 fn Trial.expect_report(edit self, report: Report<Int>, parked: [Parked<Int>]) {
@@ -223,18 +257,32 @@ fn expect_reads(model: Model<Job, Int, List<Int>>, live: PlainView, shape: Shape
   }
 }
 
+fn Trial.expect_agreement(self) {
+  expect_same(@model.live, @plain.live, @shape)
+  expect_reads(@model, @plain.live, @shape)
+  expect @model.blocker == @plain.blocker
+  expect @model.next?.version == @plain.next?.version
+  if (@model.next, @plain.next) is (some(next), some(plain)) { expect_same(next, plain, @shape) }
+}
+
+// Returns the numbers in a reader's rows, which have to be the visible writes, once and in order.
+fn Trial.checked_rows(self) -> List<Int> {
+  rows = List.filled_by(@shape.most_keys, key => @model.get(key) else [])
+  expect rows.all(row => row.is_sorted())
+
+  in_rows = rows.flat_map(row => row).sorted()
+  keyed = @log.filter(job => not @rules[@model.live.version].ignores(job))
+  visible = keyed.filter(job => @model.is_visible(job.number))
+  expect in_rows == visible.map(job => job.number)
+  in_rows
+}
+
 test "a feed and a model agree with the plain versions" (seed: u64) {
   shape = each(shapes)
   var trial = Trial.new(seed, shape)
   for _ in 0..shape.steps {
     trial.step()
-    expect_same(trial.model.live, trial.plain.live, shape)
-    expect_reads(trial.model, trial.plain.live, shape)
-    expect trial.model.blocker == trial.plain.blocker
-    expect trial.model.next?.version == trial.plain.next?.version
-    if (trial.model.next, trial.plain.next) is (some(next), some(plain)) {
-      expect_same(next, plain, shape)
-    }
+    trial.expect_agreement()
   }
 }
 
@@ -254,13 +302,7 @@ test "a reader never sees a write twice, out of order, too soon or vanish" (seed
       was_parked.retain(number => not rules.ignores(trial.log[number - 1]))
     }
 
-    rows = List.filled_by(shape.most_keys, key => trial.model.get(key) else [])
-    expect rows.all(row => row.is_sorted())
-
-    in_rows = rows.flat_map(row => row).sorted()
-    keyed = trial.log.filter(job => not rules.ignores(job))
-    visible = keyed.filter(job => trial.model.is_visible(job.number))
-    expect in_rows == visible.map(job => job.number)
+    in_rows = trial.checked_rows()
     expect seen.all(number => in_rows.has(number))
     seen = copy in_rows
 
@@ -268,5 +310,31 @@ test "a reader never sees a write twice, out of order, too soon or vanish" (seed
       trial.log.map(job => job.number).filter(number => trial.model.visibility(number) == :parked)
     expect was_parked.all(number => parked.has(number) or in_rows.has(number))
     was_parked = parked
+  }
+}
+
+test "whichever saves are restored together, no event is applied twice or out of order" (
+  seed: u64,
+) {
+  shape = each(shapes)
+  var trial = Trial.new(seed, shape), past = [trial].list()
+  for _ in 0..shape.steps {
+    trial.step()
+    if trial.rng.below(4) == 0 { past.push(trial) }
+    if trial.rng.below(15) == 0 {
+      (of_feed, of_model) = (past[trial.rng.below(past.size)], past[trial.rng.below(past.size)])
+      trial = Trial {
+        ..of_model,
+        rng: trial.rng,
+        feed: of_feed.feed,
+        plain_feed: of_feed.plain_feed,
+      }
+
+      trial.restart_feed()
+      trial.restart_model()
+    }
+
+    _ = trial.checked_rows()
+    trial.expect_agreement()
   }
 }

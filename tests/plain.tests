@@ -23,8 +23,19 @@ pub data PlainFeed {
   given_up: List<Int> = [],
 }
 
+// The times so far mean nothing after a restart.
+pub fn PlainFeed.restart(edit self, patience: Int) {
+  @patience = patience
+  @times.clear()
+}
+
 // Returns the numbers that are released.
 pub fn PlainFeed.receive(edit self, numbers: [Int], time: Int) -> List<Int> {
+  // After a restart, each wait begins again.
+  if @times.is_empty() {
+    for number in @arrivals.keys() { @arrivals[number] = time }
+  }
+
   @times.push(time)
   now = @times.max() else panic("a time was just added")
   for number in numbers {
