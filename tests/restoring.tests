@@ -1,5 +1,5 @@
 // Saving a model, and restoring it with the functions of its labels.
-import readmodel { Behind, Damaged, Feed, NoLabel, NotOffered, Numbered, Offer, Parked }
+import readmodel { Behind, Damaged, Feed, Model, NoLabel, NotOffered, Numbered, Offer, Parked }
 import ./bank { Balances, Event, account_of, add_up, add_up_within, hasty_feed, pay, release }
 
 const log: List<Numbered<Event>> = [pay(1, "ann", 500), pay(2, "bo", -200), pay(3, "ann", 100)]
@@ -35,6 +35,13 @@ fn save_in_rebuild(edit feed: Feed<Event>) -> List<u8> {
   balances.rebuild(account_of, add_up_within(_, _, 1000), "lenient")
   _ = balances.apply(feed.replay(0, log[..1]))
   balances.save()
+}
+
+// The feed has released 1, and 3 is waiting.
+fn save_with_open_gap() -> List<u8> {
+  var feed = Feed<Event>.new(5s)
+  _ = release(edit feed, [log[0], log[2]])
+  feed.save()
 }
 
 test "a restored feed and model carry on where they were" {
@@ -147,9 +154,8 @@ fn damaged_copies(save: [u8]) -> List<List<u8>> {
 }
 
 test "a save that's damaged, or is of the other kind, is refused" {
-  var feed = hasty_feed(), waiting = Feed<Event>.new(5s)
-  _ = release(edit waiting, [log[0], log[2]])
-  (of_feed, of_model) = (waiting.save(), save_in_rebuild(edit feed))
+  var feed = hasty_feed()
+  (of_feed, of_model) = (save_with_open_gap(), save_in_rebuild(edit feed))
   for save in damaged_copies(of_feed) + [of_model] {
     expect Feed<Event>.restore(save, 5s) fails Damaged {}
   }
@@ -158,6 +164,13 @@ test "a save that's damaged, or is of the other kind, is refused" {
     expect Balances.restore(save, [strict(), lenient()]) fails Damaged {}
     expect Balances.restore(save, []) fails Damaged {}
   }
+}
 
-  expect Feed<Int>.restore(of_feed, 5s) fails Damaged {}
+test "a save is refused if its events, keys or rows don't read as the caller's types" {
+  var feed = hasty_feed()
+  save = save_in_rebuild(edit feed)
+  expect Feed<Int>.restore(save_with_open_gap(), 5s) fails Damaged {}
+  expect Model<Int, Text, Int>.restore(save, []) fails Damaged {}
+  expect Model<Event, Int, Int>.restore(save, []) fails Damaged {}
+  expect Model<Event, Text, Text>.restore(save, []) fails Damaged {}
 }
