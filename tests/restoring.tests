@@ -1,4 +1,5 @@
 // Saving a model, and restoring it with the functions of its labels.
+import codec
 import readmodel { Behind, Damaged, Feed, Model, NoLabel, NotOffered, Numbered, Offer, Parked }
 import ./bank { Balances, Event, account_of, add_up, add_up_within, hasty_feed, pay, release }
 
@@ -173,4 +174,25 @@ test "a save is refused if its events, keys or rows don't read as the caller's t
   expect Model<Int, Text, Int>.restore(save, []) fails Damaged {}
   expect Model<Event, Int, Int>.restore(save, []) fails Damaged {}
   expect Model<Event, Text, Text>.restore(save, []) fails Damaged {}
+}
+
+// The first release that could save wrote these, from save_with_open_gap and save_in_rebuild.
+// Callers have stored such bytes, so don't replace them when the format changes.
+const first_feed_save = "4683108245dd72e860014b6203c2df5843616e6e1864098c15a6"
+
+const first_model_save =
+  "4d835f1023ae5ed188b71c7a3caf9999cb1ad045dd6ae1e6e858256242626f82baa65cf1506f766572647261"
+    + "776e206279203230304a6202c2df5842626f38c7e0486243616e6e19580260000346737472696374010288b7"
+    + "1c7a3caf9999cb1ad045dd6ae1e6e84160e0486243616e6e19f401600001476c656e69656e740282585fba"
+
+fn from_hex(text: Str) -> List<u8> { codec.from_hex(text) else panic("it isn't hex") }
+
+test "an earlier release's saves still restore" {
+  var feed = Feed<Event>.restore(from_hex(first_feed_save), 5s)
+  expect release(edit feed, [log[1]]).events == log[1..]
+
+  var balances = Balances.restore(from_hex(first_model_save), [strict(), lenient()]).model
+  expect balances.get("ann") == 600 and balances.live.is_parked("bo")
+  expect balances.apply(feed.replay(1, log)).took_over
+  expect balances.get("ann") == 600 and balances.get("bo") == -200
 }
