@@ -298,6 +298,14 @@ pub fn Model.cancel_rebuild(edit self) {
 }
 
 fn Model.to_saved(self) -> SavedModel<Event, K, Row> fails NoLabel {
+  claim if @live.label.is_empty() {
+    fails NoLabel { version } and version == @live.version
+  } else if @next is some(next) and next.label.is_empty() {
+    fails NoLabel { version } and version == next.version
+  } else {
+    succeeds and @matches(result) and (result.next is none) == (@next is none)
+  }
+
   if @live.label.is_empty() { fail NoLabel { version: @live.version } }
   if @next is some(next) and next.label.is_empty() { fail NoLabel { version: next.version } }
   SavedModel { live: @live.to_saved(), next: @next?.to_saved(), newest_version: @newest_version }
@@ -307,10 +315,26 @@ fn Model.from_saved(
   saved: SavedModel<Event, K, Row>,
   offers: [Offer<Event, K, Row>],
 ) -> Restored<Event, K, Row> fails Damaged | NotOffered {
-  claim if succeeds { result.model.has_functions_from(offers) }
-  claim if succeeds { result.model.live.matches(saved.live) }
-  claim if succeeds and result.model.next is some(next) {
-    saved.next is some(was) and next.matches(was)
+  claim if succeeds {
+    result.model.has_functions_from(offers) and result.model.matches(saved)
+  }
+
+  // A label that isn't offered is only refused if it's the live version's.
+  claim if fails NotOffered { version, label } {
+    version == saved.live.version and label == saved.live.label and not is_offered(label, offers)
+  }
+
+  // A rebuild is left out, and reported, just when its label isn't offered.
+  claim if succeeds and saved.next is some(was) and not is_offered(was.label, offers) {
+    result.model.next is none
+      and result.left_out == NotOffered { version: was.version, label: was.label }
+  } else if succeeds {
+    (result.model.next is none) == (saved.next is none) and result.left_out is none
+  }
+
+  // A rebuild that has caught up has a blocker, unless nothing is in its way.
+  claim if succeeds and result.model.next is some(next) and not result.model.is_settled() {
+    next.has_all_of(result.model.live) and next.drops_only_if_allowed()
   }
 
   newest_version = saved.newest_version
@@ -357,6 +381,17 @@ fn Model.take_over_if_ready(edit self) -> Bool {
 // A rebuild that hasn't taken over is either behind or blocked.
 spec fn Model.is_settled(self) -> Bool {
   if @next is some(next) { next.position < @live.position or @blocker is not none } else { true }
+}
+
+// Whether this model has just what was saved, though perhaps without the rebuild.
+spec fn Model.matches(self, saved: SavedModel<Event, K, Row>) -> Bool {
+  @live.matches(saved.live)
+    and @newest_version == saved.newest_version
+    and if @next is some(next) { saved.next is some(was) and next.matches(was) } else { true }
+}
+
+spec fn is_offered<Event, K, Row>(label: Str, offers: [Offer<Event, K, Row>]) -> Bool {
+  any offer in offers { offer.label == label }
 }
 
 spec fn Model.has_functions_from(self, offers: [Offer<Event, K, Row>]) -> Bool {
