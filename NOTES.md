@@ -1,7 +1,10 @@
 # Notes
 
 ## Open questions about the spec
-None.
+1. Should a model restore if only its left-out rebuild doesn't read as the caller's types? That can
+   happen in a rollback, after a newer release's rebuild has used a new case of the row type. The
+   ticket leaves out a rebuild whose label isn't offered, and also refuses any bytes that don't read
+   as the caller's types. Today the whole save is refused as damaged.
 
 ## Rules that must always hold
 1. A model never applies an event twice, however often it's delivered.

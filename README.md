@@ -6,7 +6,7 @@ on, rebuilds a new version of a model beside the old, and tells readers whether 
 
 One `Feed` puts the log in order, and any number of `Model`s fold its batches, each with its own key
 and row types. Your store keeps the log. You pass in the events and the time, and the package uses
-no ports. The models are in memory, so after a restart you feed the log in again from its start.
+no ports. The feed and the models are in memory, and you can save each as bytes, for a restart.
 
 Add it with `stet add DIR acme/readmodel`, where DIR is this folder.
 
@@ -69,15 +69,18 @@ demo/main.stet goes further, with two models, gaps and a retry.
 | `feed.receive(events, now)` | Takes events in any order, with repeats. Returns the `batch` whose turn has come, the `gaps` that it gave up on, and the numbers that came too `late`. |
 | `feed.replay(after, events)` | Makes a batch from a page of your store, for a rebuild or a model that's behind. Fails with `Missing` if the page skips an event that the feed released. |
 | `feed.open_gaps()`, `feed.gaps_given_up()` | List the gaps that it's waiting on, and all that it has given up on. |
-| `Model.new(key_of, fold)` | Makes version 1 of a model. Both are named functions, which can't use ports. |
+| `feed.save()`, `Feed.restore(save, patience)` | Turn a feed into bytes and back. Restoring fails with `Damaged`. |
+| `Model.new(key_of, fold, label)` | Makes version 1 of a model. The first two are named functions, which can't use ports. The label is only needed for saving. |
 | `model.apply(batch)` | Folds in what's new, and reports the keys that it `parked` and whether a rebuild `took_over`. Fails with `Behind` if the model missed an earlier batch, which a replay mends. |
 | `model.get(key)` | Returns a row. A parked key's row is as it was before the event that failed. |
 | `model.visibility(number)` | Says whether a write is `visible`, `pending`, `parked` or `skipped` in a gap. `is_visible` tests for the first. |
 | `model.retry(version, fold)` | Gives a version a mended fold, and tries its parked events again. To drop an event, have the fold return the row as it was. |
-| `model.rebuild(key_of, fold)` | Starts the next version, which takes over by itself. Replay to it from `model.replay_position()`. `cancel_rebuild()` drops it. |
+| `model.rebuild(key_of, fold, label)` | Starts the next version, which takes over by itself. Replay to it from `model.replay_position()`. `cancel_rebuild()` drops it. |
 | `model.blocker` | The event that keeps a rebuild from taking over, though it has caught up. It's the lowest number in the way, whether the rebuild parked, skipped or dropped it. |
 | `model.allow_dropping(version)` | Lets that rebuild drop events, both those it has passed and those to come, and reports whether it `took_over`. For the live version it does nothing, and for any other it fails with `NoSuchVersion`. |
-| `model.live`, `model.next` | The live version and the rebuild, each with its `version`, `position`, `rows()`, `parked()`, `is_parked(key)` and `visibility(number)`. |
+| `model.live`, `model.next` | The live version and the rebuild, each with its `version`, `label`, `position`, `rows()`, `parked()`, `is_parked(key)` and `visibility(number)`. |
+| `model.save()` | Returns bytes. Fails with `NoLabel` if a version's label is missing or empty, naming the live one first. |
+| `Model.restore(save, offers)` | Returns the `model`, and the rebuild that was `left_out` if its label wasn't offered. Fails with `NotOffered` if the live version's wasn't, or with `Damaged`. |
 
 - **Keep rows small,** since the fold makes a new row for each event. A model's versions share their
   key and row types, so use a variant if a row's shape changes.
@@ -106,6 +109,93 @@ it takes over in that call, and the dropped events are then visible, even one th
 permission covers every event that the rebuild drops, and none that it parked or skipped. A retry
 keeps it, and a later rebuild starts without it.
 
+## Restarting
+
+Save the feed and each model whenever you like, and store the bytes yourself. Functions can't be
+saved, so each version has a label that stands for its key function and fold. To restore a model,
+offer the functions for each label that its save may have.
+
+```stet
+import bytes { Bytes }
+import acme/readmodel { Feed, Model, Numbered, Offer, Rejected }
+
+data Payment is Bytes { account: Text, cents: Int }
+type Balances = Model<Payment, Text, Int>
+
+// account_of and add_up are as above.
+
+fn main() {
+  log: List<Numbered<Payment>> = [
+    Numbered { number: 1, event: Payment { account: "ann", cents: 500 } },
+    Numbered { number: 2, event: Payment { account: "bo", cents: -200 } },
+    Numbered { number: 3, event: Payment { account: "ann", cents: 100 } },
+  ]
+
+  // The first process saves the model after event 1 and the feed after event 2, and then crashes.
+  var feed = Feed<Payment>.new(patience: 5s)
+  var balances = Balances.new(account_of, add_up(_, _, 0), label: "strict")
+  _ = balances.apply(feed.receive(log[..1], Clock.monotonic()).batch)
+  model_save = balances.save()
+  _ = balances.apply(feed.receive(log[..2], Clock.monotonic()).batch)
+  restart(feed.save(), model_save, log)
+}
+
+fn restart(feed_save: [u8], model_save: [u8], log: [Numbered<Payment>]) {
+  var feed = Feed<Payment>.restore(feed_save, patience: 5s)
+  restored = Balances.restore(model_save, [
+    Offer { label: "strict", key_of: account_of, fold: add_up(_, _, 0) },
+    Offer { label: "lenient", key_of: account_of, fold: add_up(_, _, -1000) },
+  ])
+
+  if restored.left_out is some(rebuild) { Console.print("left out a rebuild: {rebuild}") }
+  var balances = take restored.model
+  Console.print("{balances.get("ann") else 0} {balances.visibility(2)}")  // 500 pending
+
+  // A model that's behind its feed catches up by a replay. One that's ahead needs nothing.
+  while balances.replay_position() < feed.position {
+    after = balances.replay_position()
+    page = log.filter(each => each.number > after).first_items(2)
+    for parked in balances.apply(feed.replay(after, page)).parked {
+      Console.print("parked {parked.key}: {parked.reason}")  // parked bo: overdrawn
+    }
+  }
+
+  // Then poll as before.
+  news = log.filter(each => each.number > feed.position)
+  _ = balances.apply(feed.receive(news, Clock.monotonic()).batch)
+  Console.print("{balances.get("ann") else 0} {balances.visibility(2)}")  // 600 parked
+}
+```
+
+**Your store must still have every event after the lowest position in the saves that you restore.**
+That's the lowest of `feed.position` and each model's `replay_position()`, as they were when saved,
+so a rebuild that's under way holds it back. Trim only once those saves are safely stored. Parked
+events are in the save, so the store needn't keep them. If it lacks an event that a model needs, the
+replay fails with `Missing`. If it lacks one that the feed needs, that's a gap, which is given up on.
+A new rebuild or a new model still needs the whole log, and so does starting again without a save.
+
+**Readers see a model as it was saved, until it catches up.** A write that was made since is
+`pending` and isn't in the rows, even if it was visible before the restart. So catch up before you
+let in readers who mustn't see a write go away. A retry, a permission, a rebuild or a takeover since
+the save is undone too, so a write that one of them made visible can be parked or skipped again until
+you repeat it. Save after each of those.
+
+- **Waits begin again.** Each open gap gets its full wait, from the first time that the restored feed
+  is given. A gap that was given up on before the feed's save isn't reported again, and a later one
+  can be.
+- **A label is your word for the functions,** and nothing checks them. If it's offered twice, the
+  first is used. A retry keeps the label, so from then on offer the mended fold under it. Restoring
+  retries nothing, and never causes a takeover.
+- **`Damaged`** is for bytes that were cut short, added to or changed, that are a feed's given as a
+  model's or the reverse, or that don't read as your types. The checksum is a CRC-32, which shows an
+  accident and not a forgery.
+- **Your events, keys and rows are written in Stet's binary format** (`stet doc BYTES`), with their
+  records' versions, so a later release can upgrade them (`stet doc HOW.migrate`). A program that
+  never saves can use any types. Saving fails with `TooDeep` if a value of a type that contains
+  itself is nested too deeply to be read back.
+- **A save grows** with the rows, the gaps and the events that are waiting or parked, and not with
+  the length of the log.
+
 ## Limits
 
 - **Only `Rejected` parks a key.** A panic in a fold, such as an overflow, isn't caught, and happens
@@ -113,13 +203,12 @@ keeps it, and a later rebuild starts without it.
 - **Pass only your store's own numbers.** One that's far ahead of the log is a long gap, and isn't
   refused. Once the wait is over, its event is released, every missing number below it is given up
   on and reported, and the real events that follow are all late. No rebuild can finish either, since
-  your store can't replay that number. To recover, make a new feed and new models, and feed the log
-  in from its start.
-- **A model goes by numbers alone.** Give it one feed's batches, and have your store replay the same
-  event under the same number. Nothing checks either.
+  your store can't replay that number. To recover, restore saves from before it came, or make a new
+  feed and new models, and feed the log in from its start.
+- **A model goes by numbers alone.** Give it one feed's batches, restore only saves of one log
+  together, and have your store replay the same event under the same number. Nothing checks those.
 - **A late event is reported, and only a replay picks it up,** to a rebuild or a model that hasn't
   passed its number. A version that has passed it goes on calling it skipped.
-- **Nothing is saved,** for now. After a restart, feed the log in again from its start.
 
 ## What's proved
 
@@ -157,7 +246,30 @@ Of a feed:
 - A replay has each number of the page that's in range, and leaves out no number up to its end but
   those that were given up on. It's only refused for a released event that the page lacks.
 
-No index is out of range and no event number overflows, even the largest.
+Of saving and restoring, leaving aside the step to bytes and back:
+- A feed that's restored has the saved position, waiting events and gaps given up on, and the patience
+  that it's given. No wait has begun until its first call. What a feed saves is always accepted.
+- A model that's restored has each version's number, label, position, rows, skipped numbers, parked
+  events with their order and reasons, first dropped event and permission. It goes on numbering
+  versions from where it was, and a rebuild that has caught up has the right `blocker`.
+- Each restored version has the functions of the first offer with its label. A rebuild is left out,
+  and reported, just when its label isn't offered. Only the live version's label can make it fail.
+- `NoLabel` comes just when a version has no label, and names the live one first.
+
+In the package's own code, no index is out of range and no event number overflows, even the largest.
+
+### After a restore
+
+All that's proved of a feed and a model holds of restored ones, from the restore on, and whatever
+bytes were accepted. But the proofs take the save as their start, and don't look behind it:
+- A row is the saved row, with the events that were applied since folded into it. That the saved row
+  came from the earlier events was proved of the model that saved it.
+- A write that was visible in the save counts as applied. It stays visible and is never folded again,
+  whichever feed the batches come from. Nothing is proved of what the old process did after the save.
+- A gap that was open in the save counts as first seen in the restored feed's first call.
+- Of the events that a rebuild dropped before the save, only the first is known.
+
+The two sides are joined by the bytes, and that those read back as what was saved is only tested.
 
 ### Where the proofs stop
 
@@ -182,7 +294,13 @@ No index is out of range and no event number overflows, even the largest.
 - The numbers in `Behind` and `NoSuchVersion`, that `Missing` names the lowest number that's lacking,
   and the failures' messages.
 - That the demo's poll hands the feed every event that commits in time.
-- That a program with its own types can be released (test/importer.sh).
+- That a save's bytes read back as what was saved, that a model's save is accepted, and so that a
+  restored feed or model answers every later call as the saved one would have, or as the plain
+  versions do if the saves don't match.
+- That damaged bytes are refused, and that restoring calls no key function or fold.
+- That a program with its own types can be released, and can restart (test/importer.sh).
+- A save's size and speed (test/restart.stet). After two million events, 100,000 rows and 2,000 gaps
+  take 1.5 MB, and about 15 ms to save and restore. A million parked keys take about a second.
 - The speed. test/scale.stet runs a million events through each hard case, which takes about 0.1 to
   0.4 s a case.
 - That memory doesn't grow with the events that have no key or are dropped (test/memory.stet).
@@ -192,5 +310,6 @@ versions on random histories, which also look at what a reader gets.
 
 ## What's checked at run time
 
-A `Number` is checked to be at least 1, so use `Number.of` on one from outside. The package panics if
-the count of versions overflows, or if an event or a rebuild that it has just seen is gone.
+A `Number` is checked to be at least 1, so use `Number.of` on one from outside. A restore checks the
+checksum, and that what it reads keeps the rules of a feed or a model. The package panics if the
+count of versions overflows, or if an event or a rebuild that it has just seen is gone.
