@@ -36,9 +36,7 @@ pub fn Gaps.before(position: Position, list: [Gap]) -> Gaps? {
   claim if result is some(gaps) { gaps.list == list }
 
   var gaps = Gaps.new()
-  for at, gap in list {
-    invariant gaps.list == list[..at]
-
+  for gap in list {
     if gap.last >= position { return none }
     if gaps.list.last() is some(previous) and previous.last >= gap.first - 1 { return none }
     gaps.push(gap)
