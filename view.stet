@@ -212,7 +212,7 @@ internal fn SavedView.pack<Event: Bytes<Anywhere> + Owned + Copy, K: Bytes<Anywh
 ) -> PackedView fails TooDeep {
   var backlogs = Map<K, PackedBacklog>()
   for key, Backlog { reason, events } in @backlogs {
-    backlogs[key] = PackedBacklog { reason, events: pack_events(events.map(each => each)) }
+    backlogs[key] = PackedBacklog { reason, events: pack_events(events.into_list()) }
   }
 
   PackedView {
