@@ -93,7 +93,7 @@ pub fn Model.new(
   take fold: Fold<Event, Row>,
   label: Str = "",
 ) -> Model<Event, K, Row> {
-  claim result.live.is_made_with(1, label, old key_of, old fold) and result.live.position == 0
+  claim result.live.is_made_with(1, label, old key_of, old fold) and result.live.is_blank()
   claim result.next is none
 
   Model { live: View.new(1, label, key_of, fold) }
@@ -248,7 +248,7 @@ pub fn Model.rebuild(
   claim identical(@live, old @live) and result > old @newest_version
   claim @next is some(next)
     and next.is_made_with(result, label, old key_of, old fold)
-    and next.position == 0
+    and next.is_blank()
     and not next.is_allowed_to_drop()
 
   @newest_version = @newest_version.checked_add(1) else panic("no model is rebuilt 2^63 times")

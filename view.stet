@@ -98,6 +98,8 @@ pub type View<Event: Owned + Copy, K: Key + Owned + Copy, Row: Owned + Copy> {
   }
   // The history only grows, so that its claims cover all that this view has ever applied.
   claim every method { (old @folded.history).is_prefix_of(@folded.history) }
+  // The rows that the history starts from never change, so only an event can change a row.
+  claim every method { identical(@folded.start, old @folded.start) }
   // Each event is applied by the fold that the view has at the time.
   claim every method {
     every past in @folded.history[(old @folded.history).size..] {
@@ -532,6 +534,9 @@ internal spec fn View.is_mended(
 ) -> Bool {
   @is_made_with(other.version, other.label, other.key_of, fold) and @may_drop == other.may_drop
 }
+
+// Whether this view has no rows, and has dealt with no number.
+internal spec fn View.is_blank(self) -> Bool { @position == 0 and @folded.by_key.is_empty() }
 
 internal spec fn View.is_allowed_to_drop(self) -> Bool { @may_drop }
 
