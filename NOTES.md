@@ -1,10 +1,10 @@
 # Notes
 
 ## Open questions about the spec
-1. Should a model restore if only its left-out rebuild doesn't read as the caller's types? That can
-   happen in a rollback, after a newer release's rebuild has used a new case of the row type. The
-   ticket leaves out a rebuild whose label isn't offered, and also refuses any bytes that don't read
-   as the caller's types. Today the whole save is refused as damaged.
+1. Should a push go through if the write is parked behind an earlier event of its key? The ticket
+   says that a parked write is folded in, but SPEC.md and rule 2 have each key's events applied in
+   order. Today the order wins: the push doesn't go through, no fold is called, and the report gives
+   the event that the key is parked on, which has to be pushed or retried first.
 
 ## Rules that must always hold
 1. A model never applies an event twice, however often it's delivered.
@@ -29,6 +29,10 @@
 14. A save grows with the rows, the gaps and the events that are waiting or parked, and not with the
     length of the log.
 15. A program that never saves needs no types that can be saved.
+16. A push's fold is used for that one write alone, and no other key of that version changes. The
+    version keeps its fold, its label and its permission.
+17. Once a write has gone through in a version, pushing it there again changes nothing.
+18. A rebuild that's left out never keeps an undamaged save from restoring.
 
 ## Other rules
 - Every key waits behind a gap, since the missing event could belong to any of them.
@@ -44,14 +48,16 @@
   model calls skipped.
 - A rebuild takes over only at the old version's position. An event that's parked in both doesn't
   stop it, but one that's parked in the old version and skipped in the rebuild does.
-- A takeover only happens in `apply`, `retry` or the rebuild's `allow_dropping`, even if the model has
-  no events to catch up on.
+- A takeover only happens in `apply`, `retry`, a `push` of a parked write or the rebuild's
+  `allow_dropping`, even if the model has no events to catch up on.
 - Starting a rebuild drops any that's under way. A version's number is never used again, even if a
   restore left that version out. Only one that was started after the save is forgotten.
 - A retry doesn't fold again the events that were already applied. That takes a rebuild.
+- The reason that a push's fold gave stays the key's until that event is tried again.
 - A rebuild takes any batch that it has reached, so an old one that's applied again makes it skip
   that batch's gaps, even if they have filled since.
-- Damaged bytes are refused as damaged, whichever labels are offered.
+- Bytes that were cut, added to or changed are refused as damaged, whichever labels are offered. So
+  is a live version that doesn't read as the caller's types, even if its label isn't offered.
 - A restored feed forgets the latest time that it was given, so any time will do for its first call.
 - A feed that's restored from an earlier save than a model may release an event that the model
   skipped. The model goes on calling it skipped, and it isn't reported as late.
