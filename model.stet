@@ -59,6 +59,13 @@ pub data Report<K> {
   took_over: Bool,
 }
 
+pub data Pushed<K> {
+  // Whether this call folded the write in.
+  went_through: Bool,
+  // Its `parked` has just the write's key, if that's left parked.
+  report: Report<K>,
+}
+
 // The model missed a batch, and needs the events after `position` first.
 pub data Behind { position: Position }
 
@@ -236,6 +243,29 @@ pub fn Model.retry(edit self, version: Version, take fold: Fold<Event, Row>) -> 
   // The retry may have applied the event that was in the way.
   @blocker = none
   Report { parked, took_over: @take_over_if_ready() }
+}
+
+// Folds in one write that's parked in this version, with a fold that's used just this once. The
+// key's later events are then tried with the version's own. A write that's behind an earlier one of
+// its key doesn't go through, and one that isn't parked changes nothing.
+pub fn Model.push(
+  edit self,
+  version: Version,
+  number: Number,
+  take fold: Fold<Event, Row>,
+) -> Pushed<K> fails NoSuchVersion {
+  edit view = if edit @next is some(next) and version == next.version { next } else { @live }
+  if version != view.version { fail NoSuchVersion { version } }
+  if view.visibility(number) != :parked {
+    return Pushed { went_through: false, report: Report { parked: [], took_over: false } }
+  }
+
+  parked: List<Parked<K>> = if view.push(number, fold) is some(left) { [left] } else { [] }
+  went_through = view.visibility(number) == :visible
+
+  // The push may have applied the event that was in the way.
+  @blocker = none
+  Pushed { went_through, report: Report { parked, took_over: @take_over_if_ready() } }
 }
 
 // Starts a new version from the beginning of the log, in place of any rebuild that's under way.

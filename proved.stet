@@ -66,6 +66,7 @@ pub fn read_model(model: Model<Int, Int, Int>, key: Int, number: Number) {
 pub type Change =
   | apply(Batch<Int>)
   | retry(Version, FoldTable)
+  | push(Version, Number, FoldTable)
   | rebuild(KeyTable, FoldTable, Text)
   | allow_dropping(Version)
   | cancel
@@ -76,6 +77,9 @@ pub fn change_model(edit model: Model<Int, Int, Int>, changes: [Change]) {
       :apply(batch) => _ = model.apply(batch) catch _ { continue }
       :retry(version, rows) => _ = model.retry(version, look_up_row(_, _, rows)) catch _ {
         continue
+      }
+      :push(version, number, rows) => {
+        _ = model.push(version, number, look_up_row(_, _, rows)) catch _ { continue }
       }
       :rebuild(keys, rows, label) => {
         model.rebuild(look_up_key(_, keys), look_up_row(_, _, rows), label)

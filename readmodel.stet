@@ -30,6 +30,7 @@ pub type Version = view.Version
 pub type Visibility = view.Visibility
 pub type Parked<K> = view.Parked<K>
 pub type Report<K> = model.Report<K>
+pub type Pushed<K> = model.Pushed<K>
 pub type Offer<Event, K, Row> = model.Offer<Event, K, Row>
 pub type Restored<Event, K, Row> = model.Restored<Event, K, Row>
 

@@ -48,7 +48,10 @@ pub fn Rows.new(take by_key: Map<K, Row>, take fold: Fold<Event, Row>) -> Rows<E
   Rows { start: proof_only(by_key), by_key, fold }
 }
 
-pub fn Rows.apply(edit self, key: K, numbered: Numbered<Event>) fails Rejected {
+// If it's given `one_off`, that fold is used for this event, in place of the rows' own.
+pub fn Rows.apply(edit self, key: K, numbered: Numbered<Event>, one_off: read Fold<Event, Row>?)
+    fails Rejected {
+  spec fold = one_off else old @fold
   spec before = (old @by_key).get(key)
   spec number = numbered.number
   spec event = numbered.event
@@ -56,26 +59,27 @@ pub fn Rows.apply(edit self, key: K, numbered: Numbered<Event>) fails Rejected {
   claim if succeeds {
     identical(
       @history,
-      old @history + [Applied { key, number, event, fold: @fold, before, after: @by_key.get(key) }],
+      old @history + [Applied { key, number, event, fold, before, after: @by_key.get(key) }],
     )
   }
 
   claim identical(@fold, old @fold)
 
   // It fails just when the fold does, and for the fold's reason.
-  claim if @fold(before, event) fails rejected { fails rejected } else { succeeds }
+  claim if fold(before, event) fails rejected { fails rejected } else { succeeds }
   claim if fails { identical(self, old self) }
   claim every other: K {
     other == key or identical(@by_key.get(other), (old @by_key).get(other))
   }
 
-  match @fold(@by_key.get(key), numbered.event) {
+  chosen = one_off else @fold
+  match chosen(@by_key.get(key), numbered.event) {
     some(row) => @by_key[key] = row
     none => _ = @by_key.swap_remove(key)
   }
 
   spec after = @by_key.get(key)
-  @history = proof_only(@history + [Applied { key, number, event, fold: @fold, before, after }])
+  @history = proof_only(@history + [Applied { key, number, event, fold, before, after }])
 }
 
 pub fn Rows.replace_fold(edit self, take fold: Fold<Event, Row>) {

@@ -100,8 +100,9 @@ pub type View<Event: Owned + Copy, K: Key + Owned + Copy, Row: Owned + Copy> {
   claim every method { (old @folded.history).is_prefix_of(@folded.history) }
   // The rows that the history starts from never change, so only an event can change a row.
   claim every method { identical(@folded.start, old @folded.start) }
-  // Each event is applied by the fold that the view has at the time.
-  claim every method {
+  // Each event is applied by the fold that the view has at the time, unless it's pushed. The two
+  // methods that can push one have claims of their own.
+  claim every method except [push, retry_oldest] {
     every past in @folded.history[(old @folded.history).size..] {
       identical(past.fold, @folded.fold)
     }
@@ -318,12 +319,13 @@ pub fn View.is_parked(self, key: read K) -> Bool { @backlogs.has(key) }
 
 // Returns the keys that are parked, starting with the one whose failed event is the oldest.
 pub fn View.parked(self) -> List<Parked<K>> {
-  var parked = @backlogs.map((key, backlog) => {
-    Parked { version: @version, key, number: backlog.events[0].number, reason: backlog.reason }
-  })
-
+  var parked = @backlogs.map((key, backlog) => backlog.to_parked(@version, key))
   parked.sort_by(each => each.number)
   parked
+}
+
+fn Backlog.to_parked<Event: Owned, K: Owned + Copy>(self, version: Version, key: K) -> Parked<K> {
+  Parked { version, key, number: @events[0].number, reason: @reason }
 }
 
 // Returns the first event that would be set back if this view replaced `live`: one that's visible
@@ -430,7 +432,7 @@ fn View.take_next(
     return none
   }
 
-  @folded.apply(key, numbered) catch Rejected { reason } {
+  @folded.apply(key, numbered, none) catch Rejected { reason } {
     @backlogs[key] = Backlog { reason, events: Deque.of([numbered]) }
     @held[numbered.number] = key
     return Parked { version: @version, key, number: numbered.number, reason }
@@ -473,6 +475,17 @@ internal fn View.retry(edit self, take fold: Fold<Event, Row>) -> List<Parked<K>
   @parked()
 }
 
+// Tries a parked write with this fold, and then the rest of its key's events with the view's own.
+// Returns the key, if it's left parked.
+internal fn View.push(edit self, number: Number, take fold: Fold<Event, Row>) -> Parked<K>? {
+  key = try copy @held.get(number)
+
+  // A write can't pass an earlier one of its key.
+  is_oldest = @backlogs.get(key)?.events[0].number == number
+  if is_oldest and @retry_oldest(key, fold) { @retry_key(key) }
+  @backlogs.get(key)?.to_parked(@version, key)
+}
+
 fn View.retry_key(edit self, key: K) {
   claim if @backlogs.get(key) is some(backlog) {
     @folded.rejection(key, backlog.events[0].event) == backlog.reason
@@ -480,20 +493,21 @@ fn View.retry_key(edit self, key: K) {
 
   claim @changes_only(key, old self)
 
-  while @retry_oldest(key) { decreases @held.size }
+  while @retry_oldest(key, none) { decreases @held.size }
 }
 
-// Tries the event that a key is parked on. Returns false if it fails, or the key isn't parked.
-fn View.retry_oldest(edit self, key: K) -> Bool {
+// Tries the event that a key is parked on, with `one_off` or else the view's own fold. Returns
+// false if it fails, or the key isn't parked.
+fn View.retry_oldest(edit self, key: K, one_off: read Fold<Event, Row>?) -> Bool {
   claim if result { @held.size < old @held.size }
-  claim if not result and @backlogs.get(key) is some(backlog) {
+  claim if not result and one_off is none and @backlogs.get(key) is some(backlog) {
     @folded.rejection(key, backlog.events[0].event) == backlog.reason
   }
 
   claim @changes_only(key, old self)
 
   edit backlog = @backlogs.get(key) else return false
-  @folded.apply(key, backlog.events[0]) catch Rejected { reason } {
+  @folded.apply(key, backlog.events[0], one_off) catch Rejected { reason } {
     backlog.reason = reason
     return false
   }

@@ -1,0 +1,150 @@
+// Pushing one parked write through, with a fold that's used just for it.
+import readmodel { Feed, NoSuchVersion, Numbered, Offer, Parked, Pushed, Rejected, Report }
+import ./bank { Balances, Event, account_of, add_up, hasty_feed, pay, release }
+
+// With the strict fold, ann has 600, bo is parked on 2, and cy is parked on 3.
+const log: List<Numbered<Event>> = [
+  pay(1, "ann", 500),
+  pay(2, "bo", -200),
+  pay(3, "cy", -900),
+  pay(4, "ann", 100),
+]
+
+const more_for_bo: List<Numbered<Event>> = [
+  pay(5, "bo", 300),
+  pay(6, "bo", -400),
+  pay(7, "bo", 350),
+]
+
+fn within_overdraft(balance: Int?, event: Event, overdraft: Int) -> Int? {
+  total = try add_up(balance, event)
+  if total < -overdraft { fail Rejected { reason: "overdrawn" } }
+  total
+}
+
+fn strict(balance: Int?, event: Event) -> Int? { within_overdraft(balance, event, 0) }
+fn lenient(balance: Int?, event: Event) -> Int? { within_overdraft(balance, event, 1000) }
+fn refuse(_balance: Int?, _event: Event) -> Int? { fail Rejected { reason: "not approved" } }
+fn leave_as_is(balance: Int?, _event: Event) -> Int? { balance }
+fn never_folds(_balance: Int?, _event: Event) -> Int? { panic("the push called its fold") }
+
+fn strict_after(edit feed: Feed<Event>, events: [Numbered<Event>]) -> Balances {
+  var balances = Balances.new(account_of, strict, "strict")
+  _ = balances.apply(release(edit feed, events))
+  balances
+}
+
+fn restored(save: [u8]) -> Balances {
+  Balances.restore(save, [Offer { label: "strict", key_of: account_of, fold: strict }]).model
+}
+
+fn overdrawn(key: Str, number: Int, version: Int = 1) -> Parked<Text> {
+  Parked { version, key, number, reason: "overdrawn" }
+}
+
+fn went_through(parked: [Parked<Text>], took_over: Bool = false) -> Pushed<Text> {
+  Pushed { went_through: true, report: Report { parked, took_over } }
+}
+
+fn held_back(parked: [Parked<Text>]) -> Pushed<Text> {
+  Pushed { went_through: false, report: Report { parked, took_over: false } }
+}
+
+test "a push lets one write through, and the version keeps its fold and its label" {
+  var feed = hasty_feed(), balances = strict_after(edit feed, log)
+  expect balances.push(1, 2, lenient) == went_through([])
+  expect balances.get("bo") == -200 and balances.is_visible(2)
+  expect balances.get("cy") is none and balances.live.parked() == [overdrawn("cy", 3)]
+  expect balances.live.label == "strict"
+  expect balances.apply(release(edit feed, [pay(5, "ann", -700)])).parked == [overdrawn("ann", 5)]
+  expect balances.get("ann") == 600
+}
+
+test "the key's later events are tried with the version's own fold" {
+  var feed = hasty_feed(), balances = strict_after(edit feed, log + more_for_bo)
+  expect balances.push(1, 2, lenient) == went_through([overdrawn("bo", 6)])
+  expect balances.get("bo") == 100 and balances.is_visible(2) and balances.is_visible(5)
+  expect balances.visibility(6) == :parked and balances.visibility(7) == :parked
+
+  if each(false, true) { balances = restored(balances.save()) }
+  expect balances.push(1, 6, lenient) == went_through([])
+  expect balances.get("bo") == 50 and not balances.live.is_parked("bo")
+}
+
+test "a write that the push's fold rejects stays parked, with that fold's reason" {
+  var feed = hasty_feed(), balances = strict_after(edit feed, log)
+  not_approved = Parked { ..overdrawn("cy", 3), reason: "not approved" }
+  expect balances.push(1, 3, refuse) == held_back([not_approved])
+  expect balances.live.parked() == [overdrawn("bo", 2), not_approved]
+  expect balances.get("cy") is none and balances.visibility(3) == :parked
+
+  expect balances.push(1, 3, leave_as_is) == went_through([])
+  expect balances.get("cy") is none and not balances.live.is_parked("cy") and balances.is_visible(3)
+}
+
+test "a write can't be pushed past an earlier one of its key" {
+  var feed = hasty_feed(), balances = strict_after(edit feed, log + more_for_bo)
+  before = balances.save()
+  expect balances.push(1, each(5, 6, 7), never_folds) == held_back([overdrawn("bo", 2)])
+  expect balances.save() == before
+}
+
+test "pushing a write that has gone through, is visible or is pending changes nothing" {
+  var feed = hasty_feed(), balances = strict_after(edit feed, log)
+  _ = balances.push(1, 2, lenient)
+  before = balances.save()
+  expect balances.push(1, each(2, 1, 9, Int.max_value()), lenient) == held_back([])
+  expect balances.get("bo") == -200 and balances.get("ann") == 600 and balances.save() == before
+}
+
+test "a write that was skipped stays skipped" {
+  var feed = hasty_feed(), balances = strict_after(edit feed, log.filter(each => each.number != 2))
+  expect balances.push(1, 2, lenient) == held_back([])
+  expect balances.visibility(2) == :skipped and balances.get("bo") is none
+}
+
+test "a push fails in a version that's neither live nor being rebuilt" {
+  var feed = hasty_feed(), balances = strict_after(edit feed, log)
+  expect balances.push(2, each(1, 2), lenient) fails NoSuchVersion { version: 2 }
+  expect balances.visibility(2) == :parked
+}
+
+test "a later rebuild parks the write again, and takes over once it's pushed there too" {
+  var feed = hasty_feed(), balances = strict_after(edit feed, log)
+  _ = balances.push(1, 2, lenient)
+  balances.rebuild(account_of, strict)
+  expect balances.apply(feed.replay(0, log)).parked
+    == [overdrawn("bo", 2, 2), overdrawn("cy", 3, 2)]
+  expect balances.blocker == 2
+
+  expect balances.push(2, 2, lenient) == went_through([], took_over: true)
+  expect balances.get("bo") == -200 and balances.live.parked() == [overdrawn("cy", 3, 2)]
+  expect balances.push(1, 3, lenient) fails NoSuchVersion { version: 1 }
+}
+
+test "a push in the live version can block a rebuild earlier, and doesn't change it" {
+  var feed = hasty_feed(), balances = strict_after(edit feed, log)
+  _ = balances.push(1, 3, lenient)
+  balances.rebuild(account_of, strict)
+  expect not balances.apply(feed.replay(0, log)).took_over and balances.blocker == 3
+  expect balances.push(1, 2, lenient) == went_through([]) and balances.blocker == 2
+  expect balances.push(2, 2, lenient) == went_through([]) and balances.blocker == 3
+  expect balances.push(2, 3, lenient) == went_through([], took_over: true)
+}
+
+test "pushing a write that isn't parked causes no takeover, though the rebuild is ready" {
+  var balances = Balances.new(account_of, strict)
+  balances.rebuild(account_of, strict)
+  expect balances.push(each(1, 2), 1, never_folds) == held_back([]) and balances.live.version == 1
+}
+
+test "a restore from an earlier save undoes a push, which can then be made again" {
+  var feed = hasty_feed(), balances = strict_after(edit feed, log)
+  earlier = balances.save()
+  _ = balances.push(1, 2, lenient)
+  expect restored(balances.save()).is_visible(2)
+
+  balances = restored(earlier)
+  expect balances.visibility(2) == :parked and balances.get("bo") is none
+  expect balances.push(1, 2, lenient) == went_through([]) and balances.get("bo") == -200
+}
