@@ -2,7 +2,7 @@
 import random { Rng }
 import readmodel {
   Batch, Behind, Feed, Gap, Missing, Model, NoSuchVersion, NotOffered, Numbered, Offer, Parked,
-  Rejected, Report, View,
+  Pushed, Rejected, Report, View,
 }
 import ./plain { Job, PlainFeed, PlainModel, PlainView, Rules, too_hard }
 
@@ -12,8 +12,8 @@ data Shape { log_size: Int, most_keys: Int, most_sent: Int, steps: Int }
 
 // In the first, many small steps overlap. In the second, one call deals with many keys and gaps.
 const shapes = [
-  Shape { log_size: 40, most_keys: 4, most_sent: 4, steps: 120 },
-  Shape { log_size: 240, most_keys: 24, most_sent: 120, steps: 30 },
+  Shape { log_size: 40, most_keys: 4, most_sent: 4, steps: 135 },
+  Shape { log_size: 240, most_keys: 24, most_sent: 120, steps: 34 },
 ]
 
 fn key_of(job: Job, rules: Rules) -> Int? {
@@ -86,7 +86,7 @@ fn Trial.events(self, numbers: [Int]) -> List<Numbered<Job>> {
 }
 
 fn Trial.step(edit self) {
-  match @rng.below(24) {
+  match @rng.below(27) {
     0..=6 => @receive()
     7..=14 => @replay()
     15 => if @rng.choice(@batches) is some(batch) { @apply(copy batch) }
@@ -95,6 +95,7 @@ fn Trial.step(edit self) {
     19 | 20 => @allow_dropping()
     21 => @restart_feed()
     22 => @restart_model()
+    23..=25 => @push()
     else => if @rng.below(4) == 0 {
       @model.cancel_rebuild()
       @plain = PlainModel { live: @plain.live }
@@ -177,6 +178,29 @@ fn Trial.retry(edit self) {
   view.retry(skill)
   parked = view.stuck_on()
   @expect_report(@model.retry(view.version, fold(_, _, skill)), parked)
+}
+
+// Mostly names a job that a key is parked on, or else one that's behind it, or else any job.
+fn Trial.push(edit self) {
+  skill = @rng.below(3)
+  edit view = if @rng.below(2) > 0 and edit @plain.next is some(next) { next } else { @plain.live }
+  choices: List<Int> = match @rng.below(4) {
+    0 | 1 => view.stuck_on().map(each => each.number)
+    2 => view.parked.map(job => job.number)
+    else => []
+  }
+
+  number = @rng.choice(choices) else (1 + @rng.below(@log.size))
+  job = @log[number - 1]
+  pushed = @model.push(view.version, number, fold(_, _, skill))
+  if view.parked.has(job) {
+    expect pushed.went_through == view.push(job, skill)
+    parked = view.stuck_on().filter(each => each.key == view.key(job))
+    @expect_report(pushed.report, parked)
+  } else {
+    expect pushed
+      == Pushed<Int> { went_through: false, report: Report { parked: [], took_over: false } }
+  }
 }
 
 fn Trial.rebuild(edit self) {

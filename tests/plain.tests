@@ -65,6 +65,8 @@ pub data PlainView {
   parked: List<Job> = [],
   skipped: List<Int> = [],
   keyless: List<Int> = [],
+  // The skill of the push that last failed on each job, until that job is tried again.
+  pushed_with: Map<Int, Int> = Map(),
 }
 
 pub fn PlainView.key(self, job: Job) -> Int { job.owner % @rules.key_count }
@@ -82,7 +84,27 @@ pub fn PlainView.apply(edit self, after: Int, jobs: [Job]) {
 
 pub fn PlainView.retry(edit self, skill: Int) {
   @rules.skill = skill
+  @pushed_with.clear()
   for job in replace(edit @parked, []) { @attempt(job) }
+}
+
+// Returns whether the job, which has to be parked, went through.
+pub fn PlainView.push(edit self, job: Job, skill: Int) -> Bool {
+  of_its_key = @parked.filter(other => @key(other) == @key(job))
+  if of_its_key.any(other => other.number < job.number) { return false }
+  if job.difficulty > skill {
+    @pushed_with[job.number] = skill
+    return false
+  }
+
+  @applied.push(job)
+  @parked.retain(other => not of_its_key.has(other))
+  for other in of_its_key {
+    if other != job { @attempt(other) }
+  }
+
+  @parked.sort_by(other => other.number)
+  true
 }
 
 fn PlainView.attempt(edit self, job: Job) {
@@ -123,7 +145,7 @@ pub fn PlainView.stuck_on(self) -> List<Parked<Int>> {
       version: @version,
       key: @key(job),
       number: job.number,
-      reason: too_hard(job, @rules.skill),
+      reason: too_hard(job, @pushed_with.get(job.number) else @rules.skill),
     }
   })
 }
