@@ -41,6 +41,7 @@ fn main() {
   var feed = Feed<Sale>.new(5s), totals = Model.new(till_of, add_up)
   _ = totals.apply(feed.receive(log, Clock.monotonic()).batch)
   _ = totals.retry(1, add_up)
+  _ = totals.push(1, 1, add_up)
   totals.rebuild(till_of, add_up)
   _ = totals.allow_dropping(2)
   _ = totals.apply(feed.replay(totals.replay_position(), log))
