@@ -116,17 +116,15 @@ pub fn Model.save<Event: Bytes<Anywhere> + Owned + Copy, K: Bytes<Anywhere> + Ke
 }
 
 // Makes a model that carries on from a save. Each version gets the functions of the first offer
-// with its label, and none of them is called.
+// with its label, and none of them is called. A rebuild whose label isn't offered is left out, and
+// needn't read as these types.
 pub fn Model.restore<Event: Bytes<Anywhere> + Owned + Copy, K: Bytes<Anywhere> + Key + Owned + Copy, Row: Bytes<Anywhere> + Owned + Copy>(
   save: [u8],
   offers: [Offer<Event, K, Row>],
 ) -> Restored<Event, K, Row> fails Damaged | NotOffered {
   claim if succeeds { result.model.has_functions_from(offers) }
 
-  packed = unseal<PackedModel>(:model, save)
-  live = packed.live.unpack<Event, K, Row>()
-  next = packed.next?.unpack<Event, K, Row>()
-  Model.from_saved(SavedModel { live, next, newest_version: packed.newest_version }, offers)
+  Model.from_packed(unseal<PackedModel>(:model, save), offers)
 }
 
 // Returns a row of the live version. Readers never get one from a rebuild that hasn't taken over.
@@ -333,7 +331,7 @@ fn Model.to_saved(self) -> SavedModel<Event, K, Row> fails NoLabel {
   } else if @next is some(next) and next.label.is_empty() {
     fails NoLabel { version } and version == next.version
   } else {
-    succeeds and @matches(result) and (result.next is none) == (@next is none)
+    succeeds and @matches(result)
   }
 
   if @live.label.is_empty() { fail NoLabel { version: @live.version } }
@@ -341,49 +339,67 @@ fn Model.to_saved(self) -> SavedModel<Event, K, Row> fails NoLabel {
   SavedModel { live: @live.to_saved(), next: @next?.to_saved(), newest_version: @newest_version }
 }
 
-fn Model.from_saved(
-  saved: SavedModel<Event, K, Row>,
+fn Model.from_packed<Event: Bytes<Anywhere> + Owned + Copy, K: Bytes<Anywhere> + Key + Owned + Copy, Row: Bytes<Anywhere> + Owned + Copy>(
+  packed: PackedModel,
   offers: [Offer<Event, K, Row>],
 ) -> Restored<Event, K, Row> fails Damaged | NotOffered {
-  claim if succeeds {
-    result.model.has_functions_from(offers) and result.model.matches(saved)
-  }
+  claim if succeeds { result.model.has_functions_from(offers) }
 
   // A label that isn't offered is only refused if it's the live version's.
   claim if fails NotOffered { version, label } {
-    version == saved.live.version and label == saved.live.label and not is_offered(label, offers)
+    version == packed.live.version and label == packed.live.label and not is_offered(label, offers)
   }
 
   // A rebuild is left out, and reported, just when its label isn't offered.
-  claim if succeeds and saved.next is some(was) and not is_offered(was.label, offers) {
+  claim if succeeds and packed.next is some(was) and not is_offered(was.label, offers) {
     result.model.next is none
       and result.left_out == NotOffered { version: was.version, label: was.label }
   } else if succeeds {
-    (result.model.next is none) == (saved.next is none) and result.left_out is none
+    (result.model.next is none) == (packed.next is none) and result.left_out is none
   }
 
+  newest_version = packed.newest_version
+  var next: SavedView<Event, K, Row>? = none, left_out: NotOffered? = none
+  if packed.next is some(was) {
+    if was.position > packed.live.position { fail Damaged {} }
+    if not (packed.live.version < was.version == newest_version) { fail Damaged {} }
+
+    // A rebuild that's left out isn't unpacked, since it may hold a newer release's types.
+    if offers.any(offer => offer.label == was.label) {
+      next = was.unpack<Event, K, Row>()
+    } else {
+      left_out = NotOffered { version: was.version, label: was.label }
+    }
+  }
+
+  live = packed.live.unpack<Event, K, Row>()
+  Restored { model: Model.from_saved(SavedModel { live, next, newest_version }, offers), left_out }
+}
+
+fn Model.from_saved(
+  saved: SavedModel<Event, K, Row>,
+  offers: [Offer<Event, K, Row>],
+) -> Model<Event, K, Row> fails Damaged | NotOffered {
+  require if saved.next is some(was) {
+    was.position <= saved.live.position and saved.live.version < was.version == saved.newest_version
+  }
+
+  claim if succeeds { result.has_functions_from(offers) and result.matches(saved) }
+
   // A rebuild that has caught up has a blocker, unless nothing is in its way.
-  claim if succeeds and result.model.next is some(next) and not result.model.is_settled() {
-    next.has_all_of(result.model.live) and next.drops_only_if_allowed()
+  claim if succeeds and result.next is some(next) and not result.is_settled() {
+    next.has_all_of(result.live) and next.drops_only_if_allowed()
   }
 
   newest_version = saved.newest_version
   if saved.live.version > newest_version { fail Damaged {} }
   if saved.live.first_dropped is not none and not saved.live.may_drop { fail Damaged {} }
-  if saved.next is some(was) {
-    if was.position > saved.live.position { fail Damaged {} }
-    if not (saved.live.version < was.version == newest_version) { fail Damaged {} }
-  }
 
   live = restore_view(saved.live, offers)
-  rebuild = saved.next
-    else return Restored { model: Model { live, newest_version }, left_out: none }
-  next = restore_view(rebuild, offers) catch NotOffered(left_out) {
-    return Restored { model: Model { live, newest_version }, left_out }
-  }
-
+  rebuild = saved.next else return Model { live, newest_version }
+  next = restore_view(rebuild, offers)
   blocker = if next.position == live.position { next.first_setback(live) } else { none }
-  Restored { model: Model { live, next, blocker, newest_version }, left_out: none }
+  Model { live, next, blocker, newest_version }
 }
 
 fn restore_view<Event: Owned + Copy, K: Key + Owned + Copy, Row: Owned + Copy>(
@@ -413,11 +429,15 @@ spec fn Model.is_settled(self) -> Bool {
   if @next is some(next) { next.position < @live.position or @blocker is not none } else { true }
 }
 
-// Whether this model has just what was saved, though perhaps without the rebuild.
+// Whether this model has just what was saved.
 spec fn Model.matches(self, saved: SavedModel<Event, K, Row>) -> Bool {
   @live.matches(saved.live)
     and @newest_version == saved.newest_version
-    and if @next is some(next) { saved.next is some(was) and next.matches(was) } else { true }
+    and if @next is some(next) {
+      saved.next is some(was) and next.matches(was)
+    } else {
+      saved.next is none
+    }
 }
 
 spec fn is_offered<Event, K, Row>(label: Str, offers: [Offer<Event, K, Row>]) -> Bool {

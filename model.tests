@@ -61,8 +61,9 @@ test "a version that no model could have saved is refused, though its checksum m
 
 test "versions that no model could have had together are refused" {
   expect restore(sound(2), none, 1) fails Damaged {}
-  expect restore(sound(2), sound(2), 2) fails Damaged {}
-  expect restore(sound(1), sound(2), 3) fails Damaged {}
-  expect restore(sound(1), Saved { ..sound(2), position: 6 }, 2) fails Damaged {}
+  next = Saved { ..sound(2), label: each("counts", "left out") }
+  expect restore(sound(2), next, 2) fails Damaged {}
+  expect restore(sound(1), next, 3) fails Damaged {}
+  expect restore(sound(1), Saved { ..next, position: 6 }, 2) fails Damaged {}
   expect restore(Saved { ..sound(2), first_dropped: 5 }, none, 2) fails Damaged {}
 }

@@ -2,6 +2,7 @@
 import codec
 import readmodel { Behind, Damaged, Feed, Model, NoLabel, NotOffered, Numbered, Offer, Parked }
 import ./bank { Balances, Event, account_of, add_up, add_up_within, hasty_feed, pay, release }
+import ./damage { damaged_copies }
 
 const log: List<Numbered<Event>> = [pay(1, "ann", 500), pay(2, "bo", -200), pay(3, "ann", 100)]
 
@@ -145,13 +146,6 @@ test "a model that comes back ahead of its feed or behind it applies each event 
   expect balances.apply(feed.replay(1, rest)).parked
     == [Parked<Text> { version: 1, key: "bo", number: 2, reason: "overdrawn by 200" }]
   expect balances.get("ann") == 650
-}
-
-fn damaged_copies(save: [u8]) -> List<List<u8>> {
-  cut = List.filled_by(save.size, size => copy save[..size])
-  longer = List.filled_by(256, byte => save + [u8(byte)])
-  changed = List.filled_by(save.size, at => save[..at] + [save[at] ^ 1] + save[at + 1..])
-  cut + longer + changed
 }
 
 test "a save that's damaged, or is of the other kind, is refused" {
