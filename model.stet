@@ -252,6 +252,49 @@ pub fn Model.push(
   number: Number,
   take fold: Fold<Event, Row>,
 ) -> Pushed<K> fails NoSuchVersion {
+  spec is_live = version == old @live.version
+  spec named = if is_live { old @live } else { old @next else old @live }
+
+  claim succeeds == (is_live or version == (old @next)?.version)
+
+  // A write that isn't parked changes nothing, so one that has gone through can't do so again.
+  claim if succeeds and named.visibility(number) == :parked {
+    @is_settled()
+  } else {
+    identical(self, old self)
+      and if succeeds {
+        not result.went_through and not result.report.took_over and result.report.parked.is_empty()
+      }
+  }
+
+  // The push is made in the version that's named, and the other is left alone.
+  claim if succeeds and is_live {
+    if result.report.took_over {
+      identical(some(@live), old @next)
+    } else {
+      @live.is_pushed(named, number, old fold) and identical(@next, old @next)
+    }
+  }
+
+  claim if succeeds and not is_live {
+    if result.report.took_over {
+      @live.is_pushed(named, number, old fold) and @next is none
+    } else {
+      identical(@live, old @live)
+        and @next is some(next)
+        and next.is_pushed(named, number, old fold)
+    }
+  }
+
+  // A parked write is said to have gone through just when that version now shows it.
+  claim if succeeds and named.visibility(number) == :parked {
+    if version == @live.version {
+      result.went_through == @live.shows(number)
+    } else if @next is some(next) {
+      result.went_through == next.shows(number)
+    }
+  }
+
   edit view = if edit @next is some(next) and version == next.version { next } else { @live }
   if version != view.version { fail NoSuchVersion { version } }
   if view.visibility(number) != :parked {

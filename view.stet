@@ -233,6 +233,8 @@ internal fn SavedView.pack<Event: Bytes<Anywhere> + Owned + Copy, K: Bytes<Anywh
 internal fn PackedView.unpack<Event: Bytes<Anywhere> + Owned + Copy, K: Bytes<Anywhere> + Key + Owned + Copy, Row: Bytes<Anywhere> + Owned + Copy>(
   self,
 ) -> SavedView<Event, K, Row> fails Damaged {
+  claim if succeeds { result.version == @version and result.position == @position }
+
   var backlogs = Map<K, Backlog<Event>>()
   for key, PackedBacklog { reason, events } in unpack<Map<K, PackedBacklog>>(@backlogs) {
     backlogs[key] = Backlog { reason, events: Deque.of(unpack_events<Event>(events)) }
@@ -325,6 +327,8 @@ pub fn View.parked(self) -> List<Parked<K>> {
 }
 
 fn Backlog.to_parked<Event: Owned, K: Owned + Copy>(self, version: Version, key: K) -> Parked<K> {
+  require @events.size > 0
+
   Parked { version, key, number: @events[0].number, reason: @reason }
 }
 
@@ -478,6 +482,23 @@ internal fn View.retry(edit self, take fold: Fold<Event, Row>) -> List<Parked<K>
 // Tries a parked write with this fold, and then the rest of its key's events with the view's own.
 // Returns the key, if it's left parked.
 internal fn View.push(edit self, number: Number, take fold: Fold<Event, Row>) -> Parked<K>? {
+  claim @is_pushed(old self, number, old fold)
+
+  claim if (old @held).get(number) is some(key) and (old @backlogs).get(key) is some(was) {
+    if was.events[0].number != number {
+      // A write that's behind another changes nothing.
+      identical(self, old self)
+    } else if (old fold)((old @folded.by_key).get(key), was.events[0].event) fails rejected {
+      not @shows(number) and @backlogs.get(key)?.reason == rejected.reason
+    } else {
+      // The key only stays parked on a later event that the view's own fold rejects.
+      @shows(number)
+        and if @backlogs.get(key) is some(backlog) {
+          @folded.rejection(key, backlog.events[0].event) == backlog.reason
+        }
+    }
+  }
+
   key = try copy @held.get(number)
 
   // A write can't pass an earlier one of its key.
@@ -505,6 +526,12 @@ fn View.retry_oldest(edit self, key: K, one_off: read Fold<Event, Row>?) -> Bool
   }
 
   claim @changes_only(key, old self)
+
+  // It applies no other event, and uses no other fold.
+  claim every past in @folded.history[(old @folded.history).size..] {
+    past.number == (old @backlogs).get(key)?.events[0].number
+      and identical(past.fold, one_off else @folded.fold)
+  }
 
   edit backlog = @backlogs.get(key) else return false
   @folded.apply(key, backlog.events[0], one_off) catch Rejected { reason } {
@@ -625,6 +652,23 @@ spec fn View.changes_only(self, key: K, earlier: View<Event, K, Row>) -> Bool {
       or (identical(@backlogs.get(other), earlier.backlogs.get(other))
         and identical(@folded.by_key.get(other), earlier.folded.by_key.get(other)))
   }
+}
+
+// Whether this is the earlier view, with no more changed than a push of this write may change.
+internal spec fn View.is_pushed(
+  self,
+  earlier: View<Event, K, Row>,
+  number: Number,
+  fold: read Fold<Event, Row>,
+) -> Bool {
+  key = earlier.held.get(number) else return identical(self, earlier)
+  @changes_only(key, earlier)
+    and @position == earlier.position
+    and earlier.folded.history.is_prefix_of(@folded.history)
+    and (@shows(number) or (identical(@folded, earlier.folded) and identical(@held, earlier.held)))
+    and every past in @folded.history[earlier.folded.history.size..] {
+      identical(past.fold, if past.number == number { fold } else { @folded.fold })
+    }
 }
 
 // Whether this view has just what was saved.
