@@ -256,6 +256,7 @@ pub fn Model.push(
   spec named = if is_live { old @live } else { old @next else old @live }
 
   claim succeeds == (is_live or version == (old @next)?.version)
+  claim if succeeds and named.can_push(number, old fold) returns can { result.went_through == can }
 
   // A write that isn't parked changes nothing, so one that has gone through can't do so again.
   claim if succeeds and named.visibility(number) == :parked {
@@ -400,6 +401,9 @@ fn Model.from_packed<Event: Bytes<Anywhere> + Owned + Copy, K: Bytes<Anywhere> +
   } else if succeeds {
     (result.model.next is none) == (packed.next is none) and result.left_out is none
   }
+
+  // A rebuild that's left out is never read as the caller's types.
+  claim before PackedView.unpack(view) { view == packed.live or is_offered(view.label, offers) }
 
   newest_version = packed.newest_version
   var next: SavedView<Event, K, Row>? = none, left_out: NotOffered? = none

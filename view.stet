@@ -507,6 +507,16 @@ internal fn View.push(edit self, number: Number, take fold: Fold<Event, Row>) ->
   @backlogs.get(key)?.to_parked(@version, key)
 }
 
+// Whether a key is parked on this very write, and this fold accepts it. Only claims call this, but
+// it isn't a spec function, since those have to return and a user's fold may not.
+internal fn View.can_push(self, number: Number, fold: read Fold<Event, Row>) -> Bool {
+  key = @held.get(number) else return false
+  backlog = @backlogs.get(key) else return false
+  if backlog.events[0].number != number { return false }
+  _ = fold(@folded.by_key.get(key), backlog.events[0].event) catch _ { return false }
+  true
+}
+
 fn View.retry_key(edit self, key: K) {
   claim if @backlogs.get(key) is some(backlog) {
     @folded.rejection(key, backlog.events[0].event) == backlog.reason
