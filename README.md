@@ -75,6 +75,7 @@ demo/main.stet goes further, with two models, gaps and a retry.
 | `model.get(key)` | Returns a row. A parked key's row is as it was before the event that failed. |
 | `model.visibility(number)` | Says whether a write is `visible`, `pending`, `parked` or `skipped` in a gap. `is_visible` tests for the first. |
 | `model.retry(version, fold)` | Gives a version a mended fold, and tries its parked events again. To drop an event, have the fold return the row as it was. |
+| `model.push(version, number, fold)` | Folds in one parked write, with a fold that's used just this once. Returns whether it `went_through`, and a `report` like a retry's. Fails with `NoSuchVersion`. |
 | `model.rebuild(key_of, fold, label)` | Starts the next version, which takes over by itself. Replay to it from `model.replay_position()`. `cancel_rebuild()` drops it. |
 | `model.blocker` | The event that keeps a rebuild from taking over, though it has caught up. It's the lowest number in the way, whether the rebuild parked, skipped or dropped it. |
 | `model.allow_dropping(version)` | Lets that rebuild drop events, both those it has passed and those to come, and reports whether it `took_over`. For the live version it does nothing, and for any other it fails with `NoSuchVersion`. |
@@ -90,6 +91,41 @@ demo/main.stet goes further, with two models, gaps and a retry.
 - **Memory** goes to the rows, the gaps, and the events that are waiting or parked. There's no limit
   on those, so watch for keys that stay parked. Events that have no key or are dropped take none.
 
+## Pushing one write through
+
+A retry's fold gets every parked event, and all that follow. To make one exception, such as an
+overdraft that has been approved, push the write. With bo parked on write 2, as above:
+
+```stet
+pushed = balances.push(1, 2, add_up(_, _, -1000))
+Console.print("{pushed.went_through} {balances.get("bo") else 0}")  // true -200
+for parked in pushed.report.parked { Console.print("still parked on {parked.number}") }
+```
+
+| The write, in that version | What happens |
+|-|-|
+| Its key is parked on it, and your fold accepts it | It goes through, and is visible there. The key's later events are tried with the version's own fold. |
+| Its key is parked on it, and your fold rejects it | It stays parked, with the row as it was. The key takes your fold's reason. |
+| It's parked behind an earlier event of its key | It stays parked, and your fold isn't called, since **a key's events are only applied in order.** Push or retry the earlier event first. The report has its number. |
+| It's visible, pending or skipped | Nothing changes, and the report is empty. So it's safe to push a write again. |
+
+The report lists just the write's key, if that's left parked, and says whether a rebuild `took_over`.
+The version keeps its fold, its label and its permission.
+
+**A push isn't in the log, so keep your own record of it.** It only changes the version that you name.
+- **A rebuild folds the write with its own fold,** whether it's under way or starts later. If that
+  parks the write, which is visible in the live version, the rebuild is blocked until you push the
+  write there too, or retry with a fold that accepts it. A push before the rebuild has reached the
+  write does nothing. If its fold accepts the write, nothing blocks it, and readers get that fold's
+  row, even if yours made a different one.
+- **A restore from an earlier save undoes the push.** The write is parked again, or is pending until
+  the model catches up and tries it with the version's own fold. Push it again then. A save from
+  after the push has its result, and needs no offer of your fold.
+
+A push takes the same time however many other keys are parked, unless a rebuild has caught up. Then
+it looks through that rebuild's parked events for the blocker, as a retry does, which takes about
+0.6 ms for 100,000. So to clear that many from a rebuild, retry it.
+
 ## When a rebuild is blocked
 
 Readers keep the live version, and both versions go on taking batches. To find the reason, ask the
@@ -97,7 +133,7 @@ rebuild about the number in `model.blocker`, with `model.next?.visibility(number
 
 | It says | The reason | What to do |
 |-|-|-|
-| `parked` | The rebuild **parked** an event that's visible in the live version. `model.next?.parked()` lists its parked keys, with the fold's reasons. | Mend the fold, and `retry` the rebuild's version. |
+| `parked` | The rebuild **parked** an event that's visible in the live version. `model.next?.parked()` lists its parked keys, with the fold's reasons. | Mend the fold, and `retry` the rebuild's version. If the write was an exception, `push` it in that version. |
 | `skipped` | The rebuild **skipped** a late event that the live version has. | Start the rebuild again, and replay from a store that has the event. |
 | `visible` | The rebuild **dropped** the event: it has no key for it, and the live version applied or parked it under one. | If that's a mistake, mend the key function and start the rebuild again. If you mean it, call `allow_dropping` with the rebuild's version. |
 
@@ -176,9 +212,9 @@ A new rebuild or a new model still needs the whole log, and so does starting aga
 
 **Readers see a model as it was saved, until it catches up.** A write that was made since is
 `pending` and isn't in the rows, even if it was visible before the restart. So catch up before you
-let in readers who mustn't see a write go away. A retry, a permission, a rebuild or a takeover since
-the save is undone too, so a write that one of them made visible can be parked or skipped again until
-you repeat it. Save after each of those.
+let in readers who mustn't see a write go away. A retry, a push, a permission, a rebuild or a takeover
+since the save is undone too, so a write that one of them made visible can be parked or skipped again
+until you repeat it. Save after each of those.
 
 - **Waits begin again.** Each open gap gets its full wait, from the first time that the restored feed
   is given. A gap that was given up on before the feed's save isn't reported again, and a later one
@@ -189,6 +225,10 @@ you repeat it. Save after each of those.
 - **`Damaged`** is for bytes that were cut short, added to or changed, that are a feed's given as a
   model's or the reverse, or that don't read as your types. The checksum is a CRC-32, which shows an
   accident and not a forgery.
+- **A rebuild that's left out needn't read as your types,** so you can roll back to a release that
+  doesn't know its rows, keys or events. The live version has to, and so does a rebuild whose label
+  you offer. So give a rebuild a new label if it makes rows of a new shape. The checksum covers the
+  whole save, even a rebuild that's left out.
 - **Your events, keys and rows are written in Stet's binary format** (`stet doc BYTES`), with their
   records' versions, so a later release can upgrade them (`stet doc HOW.migrate`). A program that
   never saves can use any types. Saving fails with `TooDeep` if a value of a type that contains
@@ -217,7 +257,8 @@ Of a model:
 - Each event that it takes, and that has a key, is applied or parked under that key. It's parked only
   if its own fold failed or its key was already parked, and it stays so until it's applied.
 - `get` returns the live version's row, and never a rebuild's. That row is what comes of folding the
-  key's applied events, one after another, each with the fold that the version had at the time.
+  key's applied events, one after another, each with the fold that the version had at the time, or if
+  it was pushed, with the push's.
 - A write is visible just when the live version has folded its event into that row, or has no key for
   it. Otherwise `visibility` gives the live version's reason: pending, parked or skipped.
 - A write that's visible stays visible, and one that's parked stays so until it's visible. So a
@@ -227,11 +268,20 @@ Of a model:
   and the live version didn't skip its number. A rebuild that has dropped one never takes over
   unless it was allowed to.
 - `allow_dropping` gives its permission to the rebuild that it names, and for any other version
-  changes nothing. A rebuild starts without it, and no batch or retry changes it.
-- After `apply`, `retry` or its own `allow_dropping`, a rebuild that has caught up has taken over, or
-  else `blocker` is the first event that it lacks, or has dropped without permission.
+  changes nothing. A rebuild starts without it, and no batch, retry or push changes it.
+- After `apply`, `retry`, a push of a parked write or its own `allow_dropping`, a rebuild that has
+  caught up has taken over, or else `blocker` is the first event that it lacks, or has dropped without
+  permission.
 - A retry changes only the named version's fold. It leaves a key parked only on an event that the new
   fold rejects.
+- A push goes through, and says so, just when the write's key is parked on it in the named version and
+  the push's fold accepts it. That fold is applied to no other event. No other key's row or parked
+  events change, and nor do the version's fold, label and permission, or the other version.
+- After a push that goes through, the key only stays parked on an event that the version's own fold
+  rejects. A parked write that doesn't go through stays parked with the row as it was, and if the
+  push's fold rejected it, the key has that reason.
+- Pushing a write that isn't parked in that version changes nothing, so a write can't go through
+  twice there. A push fails just for a version that's neither live nor being rebuilt.
 - A batch is refused just when the model has missed an earlier one, and then nothing changes.
 
 Of a feed:
@@ -254,6 +304,7 @@ Of saving and restoring, leaving aside the step to bytes and back:
   versions from where it was, and a rebuild that has caught up has the right `blocker`.
 - Each restored version has the functions of the first offer with its label. A rebuild is left out,
   and reported, just when its label isn't offered. Only the live version's label can make it fail.
+- A rebuild that's left out is never read as your types.
 - `NoLabel` comes just when a version has no label, and names the live one first.
 
 In the package's own code, no index is out of range and no event number overflows, even the largest.
@@ -297,12 +348,13 @@ The two sides are joined by the bytes, and that those read back as what was save
 - That a save's bytes read back as what was saved, that a model's save is accepted, and so that a
   restored feed or model answers every later call as the saved one would have, or as the plain
   versions do if the saves don't match.
+- That an older release restores a save whose left-out rebuild has types that it doesn't know.
 - That damaged bytes are refused, and that restoring calls no key function or fold.
 - That a program with its own types can be released, and can restart (test/importer.sh).
 - A save's size and speed (test/restart.stet). After two million events, 100,000 rows and 2,000 gaps
   take 1.5 MB, and about 15 ms to save and restore. A million parked keys take about a second.
 - The speed. test/scale.stet runs a million events through each hard case, which takes about 0.1 to
-  0.4 s a case.
+  0.4 s a case. test/pushes.stet pushes 100,000 parked writes in turn, in under 0.1 s.
 - That memory doesn't grow with the events that have no key or are dropped (test/memory.stet).
 
 tests/ checks the calls by example, with thousands of gaps and keys in one call, and against plain
