@@ -122,6 +122,14 @@ test "a later rebuild parks the write again, and takes over once it's pushed the
   expect balances.push(1, 3, lenient) fails NoSuchVersion { version: 1 }
 }
 
+test "a rebuild whose fold accepts a pushed write makes its own row from it" {
+  var feed = hasty_feed(), balances = strict_after(edit feed, log)
+  balances.rebuild(account_of, lenient)
+  expect balances.push(1, 3, leave_as_is) == went_through([]) and balances.get("cy") is none
+  expect balances.push(2, 3, leave_as_is) == held_back([])
+  expect balances.apply(feed.replay(0, log)).took_over and balances.get("cy") == -900
+}
+
 test "a push in the live version can block a rebuild earlier, and doesn't change it" {
   var feed = hasty_feed(), balances = strict_after(edit feed, log)
   _ = balances.push(1, 3, lenient)
