@@ -256,27 +256,29 @@ Of a model:
 - A version never applies an event twice, and applies each key's events in order.
 - Each event that it takes, and that has a key, is applied or parked under that key. It's parked only
   if its own fold failed or its key was already parked, and it stays so until it's applied.
-- `get` returns the live version's row, and never a rebuild's. That row is what comes of folding the
-  key's applied events, one after another, each with the fold that the version had at the time, or if
-  it was pushed, with the push's.
+- `get` returns the live version's row, and never a rebuild's. That row comes of folding the key's
+  applied events in turn. A pushed event gets the push's fold, and any other gets the fold that the
+  version had at the time.
 - A write is visible just when the live version has folded its event into that row, or has no key for
   it. Otherwise `visibility` gives the live version's reason: pending, parked or skipped.
 - A write that's visible stays visible, and one that's parked stays so until it's visible. So a
   rebuild takes over only when it has applied, or has no key for, every event that the old version
-  applied.
+  applied. Its rows can still differ, even for a write that was pushed.
 - A rebuild drops an event just when it has no key for it, the live version's key function has one,
   and the live version didn't skip its number. A rebuild that has dropped one never takes over
   unless it was allowed to.
 - `allow_dropping` gives its permission to the rebuild that it names, and for any other version
   changes nothing. A rebuild starts without it, and no batch, retry or push changes it.
-- After `apply`, `retry`, a push of a parked write or its own `allow_dropping`, a rebuild that has
-  caught up has taken over, or else `blocker` is the first event that it lacks, or has dropped without
-  permission.
-- A retry changes only the named version's fold. It leaves a key parked only on an event that the new
-  fold rejects.
+- A rebuild that has caught up takes over, or else `blocker` is the first event that it lacks or has
+  dropped without permission. That holds after each `apply`, `retry`, push of a parked write, and
+  `allow_dropping` of that rebuild.
+- A retry gives its fold to the version that you name, and leaves the other alone. A key stays parked
+  only on an event that the new fold rejects.
 - A push goes through, and says so, just when the write's key is parked on it in the named version and
-  the push's fold accepts it. That fold is applied to no other event. No other key's row or parked
-  events change, and nor do the version's fold, label and permission, or the other version.
+  the push's fold accepts it. That fold is applied to no other event.
+- A push changes no other key's row or parked events. It leaves the version's fold, label and
+  permission alone, and the other version too. But a push or a retry can let a rebuild take over, and
+  readers then get the rebuild's row for every key.
 - After a push that goes through, the key only stays parked on an event that the version's own fold
   rejects. A parked write that doesn't go through stays parked with the row as it was, and if the
   push's fold rejected it, the key has that reason.
@@ -290,22 +292,29 @@ Of a feed:
   are awaited.
 - The event that's released for a number is the first that came with it. In a replay, it's the page's
   first.
-- A gap is given up on only if a later event arrived at least `patience` before, and in the first
-  call after that. The time of a call is the latest `now` that the feed has been given.
+- A gap is given up on in the first `receive` that's at least `patience` after a later event arrived,
+  and never sooner. The time of a call is the latest `now` that the feed has been given.
 - `late` has every number that's delivered after its gap was given up on, and no other.
-- A replay has each number of the page that's in range, and leaves out no number up to its end but
-  those that were given up on. It's only refused for a released event that the page lacks.
+- A replay has each of the page's numbers that's above `after` and no higher than `feed.position`. It
+  skips only numbers that were given up on, and is only refused if the page lacks a released event.
 
-Of saving and restoring, leaving aside the step to bytes and back:
-- A feed that's restored has the saved position, waiting events and gaps given up on, and the patience
-  that it's given. No wait has begun until its first call. What a feed saves is always accepted.
-- A model that's restored has each version's number, label, position, rows, skipped numbers, parked
-  events with their order and reasons, first dropped event and permission. It goes on numbering
-  versions from where it was, and a rebuild that has caught up has the right `blocker`.
-- Each restored version has the functions of the first offer with its label. A rebuild is left out,
-  and reported, just when its label isn't offered. Only the live version's label can make it fail.
-- A rebuild that's left out is never read as your types.
+Of saving and restoring:
+- A restored feed has the patience that it's given, and no wait begins until its first `receive`.
+- Each restored version has the functions of the first offer with its label.
+- A rebuild is left out, and reported, just when its label isn't offered, and is then never read as
+  your types. A restore only fails with `NotOffered` for the live version's label.
+- A restored rebuild that has caught up has a `blocker` just when an event is in its way.
 - `NoLabel` comes just when a version has no label, and names the live one first.
+
+**That a save restores, and gives back what you saved, is only tested.** It should give back:
+- A feed's position, waiting events and gaps given up on.
+- Each version's number, label, position, rows, skipped numbers, parked events with their order and
+  reasons, first dropped event and permission.
+- The number that the model's next rebuild will get.
+
+The proofs cover just the two ends: saving gathers all of those, and restoring builds a feed or a model
+from just what it's handed. They don't cover writing each one to the bytes, reading it back or handing
+it over.
 
 In the package's own code, no index is out of range and no event number overflows, even the largest.
 
@@ -319,8 +328,6 @@ bytes were accepted. But the proofs take the save as their start, and don't look
   whichever feed the batches come from. Nothing is proved of what the old process did after the save.
 - A gap that was open in the save counts as first seen in the restored feed's first call.
 - Of the events that a rebuild dropped before the save, only the first is known.
-
-The two sides are joined by the bytes, and that those read back as what was saved is only tested.
 
 ### Where the proofs stop
 
@@ -345,9 +352,8 @@ The two sides are joined by the bytes, and that those read back as what was save
 - The numbers in `Behind` and `NoSuchVersion`, that `Missing` names the lowest number that's lacking,
   and the failures' messages.
 - That the demo's poll hands the feed every event that commits in time.
-- That a save's bytes read back as what was saved, that a model's save is accepted, and so that a
-  restored feed or model answers every later call as the saved one would have, or as the plain
-  versions do if the saves don't match.
+- That a restored feed or model answers every later call as the saved one would have. Saves from
+  different times are tested together against the plain versions in tests/.
 - That an older release restores a save whose left-out rebuild has types that it doesn't know.
 - That damaged bytes are refused, and that restoring calls no key function or fold.
 - That a program with its own types can be released, and can restart (test/importer.sh).
