@@ -59,3 +59,68 @@ README.md or NOTES.md gives each of the first six, and each was seen to happen.
 7. **Upgrading a saved record takes a step that README.md doesn't give.** With `version = 2` and an
    `upgrade` on a row or an event, `stet accept` and `stet release` stop with `old-bytes`. After
    `stet accept` with `TYPE:same` for each, the old saves were upgraded correctly.
+
+## 2027-01-07, second review, at 691f8bf
+
+### What was tried
+All of it from programs that add the package, and where the first review didn't look. Its two bugs
+and seven gaps weren't tried again, and no code has changed since.
+- About 30 pairs of releases, with `stet accept` between them, that change a key or a row, or add or
+  drop a model. Some were rolled back, too. They gave the bug below, and gaps 1 and 2.
+- The same 2,000 random histories, with rebuilds, retries, pushes and restores, in eight other
+  sets of types: optionals, bytes, floats with NaN, Frozen, times, i128 and Sets, Trees, and RawJson.
+  Each gave just the answers that Ints do. With optionals, so did a release, and 100 of the histories
+  gave the native answers as JavaScript and as Wasm.
+- A million events that are shuffled, share two numbers, are 2^32 apart or remove their rows, and a
+  million pushes on one key or beside a rebuild that's behind. Each case took under 3 s.
+- Saves of 2.2 GB and of 20 million rows, and of odd or deep JSON as a sender would supply it.
+- Eight tasks that deliver to, save and restore one model at once, and the extreme patiences.
+
+### Bugs
+
+**1. A release that upgrades a key is refused, unless its saves are declared lost.** No data is lost,
+and the refusal is loud. But the only way past it turns off the check on the rows as well.
+- Input: a program saves and restores a `Model<Pay, Text, Int>`, and has run `stet accept`. Its next
+  release changes the key to this record, as `stet doc HOW.migrate` says to:
+  ```stet
+  data Account { name: Text }
+  Account is Bytes {
+    version = 2
+    fn upgrade(take old: Text) -> Account { Account { name: old } }
+  }
+  ```
+- Right answer: it's accepted and released. README.md says of "your events, keys and rows" that "a
+  later release can upgrade them". The same upgrade of the row alone, from Int, is accepted as it is.
+- What it did: `stet check`, `accept`, `build` and `release` all fail with "old-bytes: `Versioned` may
+  have been saved as `PackedBacklog`, which `Int` may reject or misread". Those first two types are
+  private to the package. The error advises an `upgrade`, which is already there.
+- This isn't the first review's gap 7, since `:same` doesn't help, whether it's given for the key,
+  for `Versioned` or for `saved`. What passes is `packed.Versioned:lost`, which says that no old save
+  need be read. The old save then restores correctly. But when the row changed from `Decimal(2)` to
+  `Decimal(4)` in the same release, that went through with it, and ann's 5.00 came back as 0.0500.
+- Two other safe changes are refused in the same way. One widens a key from u32 to Int. The other
+  upgrades a row from Int to a record, and also adds a second model whose rows are Bools.
+
+### Known gaps, for the owner to decide
+Each was seen to happen.
+1. **With two models of the same key and row types, a change to one's rows isn't checked.** Both
+   have Text keys and `Decimal(2)` rows, and the next release makes one's `Decimal(4)`, under the same
+   label. `stet accept`, `stet release` and `restore` all pass, and ann's 5.00 is now 0.0500. With one
+   model, `stet accept` refuses that. A change from Int to a variant passes too, and the save is then
+   `Damaged`. README.md promises no such check, but doesn't say that it can't be relied on.
+2. **A rollback still meets "the save is damaged" outside a rebuild.** It does if the newer release
+   gave the row a field with a default, though `stet accept` warns of that one. It also does if the
+   feed was saved while an event of a new kind waited behind a gap. The model's save then restores
+   and the feed's doesn't, and README.md's words on rolling back don't mention the feed.
+3. **One sender's event can stop every save.** A record that contains a list of itself is read from
+   JSON up to 256 deep, but from 129 `save` fails with `TooDeep`. That happens whether the event is
+   waiting, parked or in a row, and the failure names no key or number.
+4. **A row that grows takes minutes,** as "keep rows small" hints. The demo's baskets are such rows.
+   Adding a Text to one key's list took 10 s for 50,000 events, 41 s for 100,000 and 5 min for 200,000.
+5. **A push beside a rebuild that has caught up also slows with the gaps.** With 1,000 keys parked
+   and a million gaps given up on, each took 18 ms. README.md only counts the parked events. This
+   belongs with the first review's bug 2.
+6. **Saving takes three times the model's memory.** A process with 520 MB of rows peaked at 1.5 GB.
+   README.md's line on memory doesn't mention it.
+7. **A rebuild that's started without a label stops the saves,** and still does once it has taken
+   over. `save` fails with `NoLabel`, and no call adds a label, so it takes another rebuild.
