@@ -33,6 +33,8 @@
     version keeps its fold, its label and its permission.
 17. Once a write has gone through in a version, pushing it there again changes nothing.
 18. A rebuild that's left out never keeps an undamaged save from restoring.
+19. A save that succeeds restores, given the same types and its labels. So does every good save that
+    an earlier release of this package made.
 
 ## Other rules
 - Every key waits behind a gap, since the missing event could belong to any of them.

@@ -69,7 +69,7 @@ demo/main.stet goes further, with two models, gaps and a retry.
 | `feed.receive(events, now)` | Takes events in any order, with repeats. Returns the `batch` whose turn has come, the `gaps` that it gave up on, and the numbers that came too `late`. |
 | `feed.replay(after, events)` | Makes a batch from a page of your store, for a rebuild or a model that's behind. Fails with `Missing` if the page skips an event that the feed released. |
 | `feed.open_gaps()`, `feed.gaps_given_up()` | List the gaps that it's waiting on, and all that it has given up on. |
-| `feed.save()`, `Feed.restore(save, patience)` | Turn a feed into bytes and back. Restoring fails with `Damaged`. |
+| `feed.save()`, `Feed.restore(save, patience)` | Turn a feed into bytes and back. Saving fails with `TooDeep` if a waiting event can't be read back. Restoring fails with `Damaged`. |
 | `Model.new(key_of, fold, label)` | Makes version 1 of a model. The first two are named functions, which can't use ports. The label is only needed for saving. |
 | `model.apply(batch)` | Folds in what's new, and reports the keys that it `parked` and whether a rebuild `took_over`. Fails with `Behind` if the model missed an earlier batch, which a replay mends. |
 | `model.get(key)` | Returns a row. A parked key's row is as it was before the event that failed. |
@@ -80,7 +80,7 @@ demo/main.stet goes further, with two models, gaps and a retry.
 | `model.blocker` | The event that keeps a rebuild from taking over, though it has caught up. It's the lowest number in the way, whether the rebuild parked, skipped or dropped it. |
 | `model.allow_dropping(version)` | Lets that rebuild drop events, both those it has passed and those to come, and reports whether it `took_over`. For the live version it does nothing, and for any other it fails with `NoSuchVersion`. |
 | `model.live`, `model.next` | The live version and the rebuild, each with its `version`, `label`, `position`, `rows()`, `parked()`, `is_parked(key)` and `visibility(number)`. |
-| `model.save()` | Returns bytes. Fails with `NoLabel` if a version's label is missing or empty, naming the live one first. |
+| `model.save()` | Returns bytes. Fails with `NoLabel` if a version's label is missing or empty, naming the live one first, or with `TooDeep` if something can't be read back. |
 | `Model.restore(save, offers)` | Returns the `model`, and the rebuild that was `left_out` if its label wasn't offered. Fails with `NotOffered` if the live version's wasn't, or with `Damaged`. |
 
 - **Keep rows small,** since the fold makes a new row for each event. A model's versions share their
@@ -231,8 +231,11 @@ until you repeat it. Save after each of those.
   whole save, even a rebuild that's left out.
 - **Your events, keys and rows are written in Stet's binary format** (`stet doc BYTES`), with their
   records' versions, so a later release can upgrade them (`stet doc HOW.migrate`). A program that
-  never saves can use any types. Saving fails with `TooDeep` if a value of a type that contains
-  itself is nested too deeply to be read back.
+  never saves can use any types.
+- **A save that succeeds restores,** given the same types and its labels. Saving reads back each key,
+  row and event that it writes, and fails with `TooDeep` if one can't be read, so keep your last save
+  until then. The usual cause is depth, such as a `json.Tree` that's over 100 deep. The failure is the
+  same for any other, such as two keys whose stand-ins are equal.
 - **A save grows** with the rows, the gaps and the events that are waiting or parked, and not with
   the length of the log.
 
@@ -368,6 +371,7 @@ versions on random histories, which also look at what a reader gets.
 
 ## What's checked at run time
 
-A `Number` is checked to be at least 1, so use `Number.of` on one from outside. A restore checks the
-checksum, and that what it reads keeps the rules of a feed or a model. The package panics if the
-count of versions overflows, or if an event or a rebuild that it has just seen is gone.
+A `Number` is checked to be at least 1, so use `Number.of` on one from outside. Every save checks that
+your keys, rows and events can be read back. A restore checks the checksum, and that what it reads
+keeps the rules of a feed or a model. The package panics if the count of versions overflows, or if an
+event or a rebuild that it has just seen is gone.

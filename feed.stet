@@ -78,8 +78,8 @@ pub fn Feed.new(patience: Duration) -> Feed<Event> {
   Feed { patience }
 }
 
-// Returns bytes for `restore`. It only fails for an event of a type that contains itself, and
-// that's nested too deeply to be read back.
+// Returns bytes for `restore`. It only fails for a waiting event that can't be read back, which is
+// usually because it's nested too deeply.
 pub fn Feed.save<Event: Bytes<Anywhere> + Owned + Copy>(self) -> List<u8> fails TooDeep {
   seal(:feed, @to_saved().pack())
 }

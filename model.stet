@@ -106,8 +106,8 @@ pub fn Model.new(
   Model { live: View.new(1, label, key_of, fold) }
 }
 
-// Returns bytes for `restore`. TooDeep is only for a value of a type that contains itself, and
-// that's nested too deeply to be read back.
+// Returns bytes for `restore`. TooDeep is for any key, row or parked event that can't be read back,
+// which is usually because it's nested too deeply.
 pub fn Model.save<Event: Bytes<Anywhere> + Owned + Copy, K: Bytes<Anywhere> + Key + Owned + Copy, Row: Bytes<Anywhere> + Owned + Copy>(
   self,
 ) -> List<u8> fails NoLabel | TooDeep {

@@ -11,10 +11,13 @@ type Versioned<T> = distinct T
 
 Versioned<T: Bytes<For>> is Bytes { is_saved = true }
 
-// It only fails for a type that contains itself, with a value that's too deep to be read back.
+// Fails for a value that can't be read back.
 pub fn pack<T: Bytes<Anywhere> + Owned>(take value: T) -> Packed fails TooDeep {
   var packed = Packed()
   bytes.encode_deep_to(Versioned(value), edit packed)
+
+  // The writer doesn't refuse all that the reader does, such as a json.Tree that's too deep.
+  _ = unpack<T>(packed) catch Damaged {} { fail TooDeep {} }
   packed
 }
 
