@@ -230,7 +230,7 @@ until you repeat it. Save after each of those.
   you offer. So give a rebuild a new label if it makes rows of a new shape. The checksum covers the
   whole save, even a rebuild that's left out.
 - **Your events, keys and rows are written in Stet's binary format** (`stet doc BYTES`), with their
-  records' versions, so a later release can upgrade them (`stet doc HOW.migrate`). A program that
+  records' versions, so a later release can upgrade them, as the next section says. A program that
   never saves can use any types.
 - **A save that succeeds restores,** given the same types and its labels. Saving reads back each key,
   row and event that it writes, and fails with `TooDeep` if one can't be read, so keep your last save
@@ -238,6 +238,28 @@ until you repeat it. Save after each of those.
   same for any other, such as two keys whose stand-ins are equal.
 - **A save grows** with the rows, the gaps and the events that are waiting or parked, and not with
   the length of the log.
+
+## Changing your saved types
+
+`stet accept` records your types, and refuses a later release that would misread an old save. To
+convert old values, give the new type an `upgrade` (`stet doc HOW.migrate`).
+
+**Give each model a row type of its own, or a change to its rows may not be checked.** A save doesn't
+say what its values mean, and `stet accept` only knows which pairs of key and row types your program
+reads, and not which model has which. If two models have the same pair, and you change one's, the old
+pair is still read and so nothing is refused. Two-place rows that become four-place then restore 5.00
+as 0.0500, and other changes can make the save `Damaged`.
+
+```stet
+type Balance = Decimal(2)
+type Takings = Decimal(2)  // Not `= Balance`, which is only another name for that type.
+type Balances = Model<Payment, Text, Balance>
+type DailyTakings = Model<Payment, Text, Takings>
+```
+
+Now a release that makes either one a `Decimal(4)` is refused. For other rows, declare a record for
+each model. If your models share a Decimal today, declare a second with the same places, and run
+`stet accept` before you change either. Your saves still restore.
 
 ## Limits
 
@@ -360,6 +382,7 @@ bytes were accepted. But the proofs take the save as their start, and don't look
 - That an older release restores a save whose left-out rebuild has types that it doesn't know.
 - That damaged bytes are refused, and that restoring calls no key function or fold.
 - That a program with its own types can be released, and can restart (test/importer.sh).
+- That a change of places is refused if each model has its own row type (test/own_rows.sh).
 - A save's size and speed (test/restart.stet). After two million events, 100,000 rows and 2,000 gaps
   take 1.5 MB, and about 15 ms to save and restore. A million parked keys take about a second.
 - The speed. test/scale.stet runs a million events through each hard case, which takes about 0.1 to
