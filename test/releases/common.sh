@@ -66,6 +66,12 @@ program() {
   stet needs src/main.stet --fix
 }
 
+# Declares a record of this name, which upgrades from a value of the other type.
+wrapper() {
+  echo "data $1 { value: $2 }"
+  echo "$1 is Bytes { version = 2; fn upgrade(take old: $2) -> $1 { $1 { value: old } } }"
+}
+
 # Runs the given command, and compares its lines with the other arguments.
 prints() {
   command=$1
