@@ -39,3 +39,31 @@ one_model 2 'type Account = Int' payment.id
 stet accept
 stet release
 prints out/main '7 has 5.00' '8 is on 2'
+
+# stet accept pairs old types with new ones by their names, so these have names of every sort.
+echo "Each safe change of key is accepted, whatever the rows, and even if they're upgraded too."
+with_types() {
+  program "$1" "$3" \
+    "fn key_of(_payment: Payment) -> $2? { none }" \
+    "fn fold(row: $4?, _payment: Payment) -> $4? { row }" \
+    'keep("balances", key_of, fold)'
+}
+
+# Takes the rows' declaration and type in the first release, and then in the second.
+changes_keys() {
+  for key in Text:Account Text:Zone u8:u32 u32:Int Int:Account; do
+    old=${key%:*} new=${key#*:} declared=
+    case $new in Account | Zone) declared=$(wrapper "$new" "$old") ;; esac
+    echo "$old to $new, with rows from $2 to $4"
+    start_over
+    with_types '' "$old" "$1" "$2"
+    stet accept
+    with_types "$declared" "$new" "$3" "$4"
+    stet accept
+  done
+}
+
+changes_keys '' Int '' Int
+changes_keys '' 'List<Text>' '' 'List<Text>'
+changes_keys 'data Tally is Bytes { count: Int }' Tally 'data Tally is Bytes { count: Int }' Tally
+changes_keys '' Bool "$(wrapper Flag Bool)" Flag
