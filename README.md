@@ -242,7 +242,14 @@ until you repeat it. Save after each of those.
 ## Changing your saved types
 
 `stet accept` records your types, and refuses a later release that would misread an old save. To
-convert old values, give the new type an `upgrade` (`stet doc HOW.migrate`).
+convert old values, give the new type an `upgrade` (`stet doc HOW.migrate`). Upgrading a key or a row
+from a plain type to a record, or widening an integer, needs no confirmation, and the rows are still
+checked. A key's `upgrade` has to keep different keys different, or the save is `Damaged`.
+
+**If your saved/ folder mentions `PackedBacklog` but not `ParkedKeys`,** it's from an earlier copy of
+this package, and taking this one needs a confirmation. Add the package, change none of your own types
+yet, and run `stet accept packed.Versioned=packed.ParkedKeys`. The bytes are the same, so your saves
+still restore, and your rows are still checked.
 
 **Give each model a row type of its own, or a change to its rows may not be checked.** A save doesn't
 say what its values mean, and `stet accept` only knows which pairs of key and row types your program
@@ -383,6 +390,8 @@ bytes were accepted. But the proofs take the save as their start, and don't look
 - That damaged bytes are refused, and that restoring calls no key function or fold.
 - That a program with its own types can be released, and can restart (test/importer.sh).
 - That a change of places is refused if each model has its own row type (test/own_rows.sh).
+- That a key can be upgraded or widened with its rows still checked (test/upgraded_keys.sh), and that
+  a program can take this package in place of an earlier copy (test/taking_new_package.sh).
 - A save's size and speed (test/restart.stet). After two million events, 100,000 rows and 2,000 gaps
   take 1.5 MB, and about 15 ms to save and restore. A million parked keys take about a second.
 - The speed. test/scale.stet runs a million events through each hard case, which takes about 0.1 to

@@ -11,19 +11,29 @@ type Versioned<T> = distinct T
 
 Versioned<T: Bytes<For>> is Bytes { is_saved = true }
 
-// Fails for a value that can't be read back.
-pub fn pack<T: Bytes<Anywhere> + Owned>(take value: T) -> Packed fails TooDeep {
-  var packed = Packed()
-  bytes.encode_deep_to(Versioned(value), edit packed)
+// This is written just as a Versioned is. When a caller's key changes, `stet accept` has to pair
+// the old rows with the new, and the old parked keys with the new, and it goes by their wrappers.
+// Both names are in callers' saved/ folders, so a rename would have each caller confirm it.
+type ParkedKeys<T> = distinct T
 
-  // The writer doesn't refuse all that the reader does, such as a json.Tree that's too deep.
-  _ = unpack<T>(packed) catch Damaged {} { fail TooDeep {} }
-  packed
+ParkedKeys<T: Bytes<For>> is Bytes { is_saved = true }
+
+pub fn pack<T: Bytes<Anywhere> + Owned>(take value: T) -> Packed fails TooDeep {
+  encode(Versioned(value))
 }
 
 pub fn unpack<T: Bytes<Anywhere> + Owned>(packed: [u8]) -> T fails Damaged {
-  versioned = bytes.try_decode<Versioned<T>>(packed) else fail Damaged {}
+  versioned = decode<Versioned<T>>(packed)
   versioned.value
+}
+
+pub fn pack_parked_keys<T: Bytes<Anywhere> + Owned>(take value: T) -> Packed fails TooDeep {
+  encode(ParkedKeys(value))
+}
+
+pub fn unpack_parked_keys<T: Bytes<Anywhere> + Owned>(packed: [u8]) -> T fails Damaged {
+  parked_keys = decode<ParkedKeys<T>>(packed)
+  parked_keys.value
 }
 
 // The events' numbers have to differ.
@@ -35,4 +45,21 @@ pub fn pack_events<Event: Bytes<Anywhere> + Owned + Copy>(events: [Numbered<Even
 pub fn unpack_events<Event: Bytes<Anywhere> + Owned + Copy>(packed: [u8]) -> List<Numbered<Event>>
     fails Damaged {
   unpack<Map<Number, Event>>(packed).map((number, event) => Numbered { number, event })
+}
+
+// Fails for a value that can't be read back.
+fn encode<T: Bytes<Anywhere> + Owned>(take value: T) -> Packed fails TooDeep {
+  var packed = Packed()
+  bytes.encode_deep_to(value, edit packed)
+
+  // This is often a copy of all the rows, and reading them back makes another.
+  drop(value)
+
+  // The writer doesn't refuse all that the reader does, such as a json.Tree that's too deep.
+  _ = decode<T>(packed) catch Damaged {} { fail TooDeep {} }
+  packed
+}
+
+fn decode<T: Bytes<Anywhere> + Owned>(packed: [u8]) -> T fails Damaged {
+  bytes.try_decode<T>(packed) else fail Damaged {}
 }

@@ -3,7 +3,9 @@ import bytes { Anywhere, Bytes }
 import ./batch { Batch, Number, Numbered, Position, has_number, is_ascending }
 import ./envelope { Damaged }
 import ./gaps { Gap, Gaps, covers }
-import ./packed { Packed, pack, pack_events, unpack, unpack_events }
+import ./packed {
+  Packed, pack, pack_events, pack_parked_keys, unpack, unpack_events, unpack_parked_keys,
+}
 import ./rows { Fold, Rejected, Rows, row_after }
 
 // Returns the key of the row that an event belongs to, or none if the model has no use for it.
@@ -223,7 +225,7 @@ internal fn SavedView.pack<Event: Bytes<Anywhere> + Owned + Copy, K: Bytes<Anywh
     label: @label,
     position: @position,
     rows: pack(@rows),
-    backlogs: pack(backlogs),
+    backlogs: pack_parked_keys(backlogs),
     skipped: @skipped,
     first_dropped: @first_dropped,
     may_drop: @may_drop,
@@ -236,7 +238,9 @@ internal fn PackedView.unpack<Event: Bytes<Anywhere> + Owned + Copy, K: Bytes<An
   claim if succeeds { result.version == @version and result.position == @position }
 
   var backlogs = Map<K, Backlog<Event>>()
-  for key, PackedBacklog { reason, events } in unpack<Map<K, PackedBacklog>>(@backlogs) {
+  for key, PackedBacklog { reason, events } in unpack_parked_keys<Map<K, PackedBacklog>>(
+    @backlogs
+  ) {
     backlogs[key] = Backlog { reason, events: Deque.of(unpack_events<Event>(events)) }
   }
 

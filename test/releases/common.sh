@@ -63,7 +63,7 @@ program() {
     while [ $# -gt 1 ]; do printf '%s\n' "$1"; shift; done
     printf 'fn main() { %s }\n' "$1"
   } > src/main.stet
-  stet needs src/main.stet --fix
+  grep -q saves package.stet || stet needs src/main.stet --fix
 }
 
 # Declares a record of this name, which upgrades from a value of the other type.
