@@ -268,6 +268,17 @@ Now a release that makes either one a `Decimal(4)` is refused. For other rows, d
 each model. If your models share a Decimal today, declare a second with the same places, and run
 `stet accept` before you change either. Your saves still restore.
 
+**Some safe changes are refused unless you make them in steps.** The error may suggest `:lost`, but
+that turns off the check on your rows, and none of these needs it. One release can hold all the steps,
+so long as you commit each file that `stet accept` writes.
+
+| To | Do this |
+|-|-|
+| Upgrade a row and add a model, or change the types of two models, or of a model and its events | Make one change, run `stet accept`, and then make the next. Old types are paired with new ones by a guess, so that also keeps the check sound. |
+| Give a record its second version | Add `is_saved = true` to its line, beside `version = 2` and the `upgrade`. If it's inside another record that has a line for `Bytes`, add that there too. |
+| Upgrade two models' keys to one record, `Account` | Upgrade the first to `Account`, and accept. Upgrade the second to a copy of it, `Payer`, and accept. Then change `Payer` to `Account`, delete the copy, and run `stet accept Payer=Account`. |
+| Widen a key to the type that another model's key has | Widen it to a type of its own, such as `type Id = Int where it >= 0` for a `u32`. |
+
 ## Limits
 
 - **Only `Rejected` parks a key.** A panic in a fold, such as an overflow, isn't caught, and happens
@@ -392,6 +403,7 @@ bytes were accepted. But the proofs take the save as their start, and don't look
 - That a change of places is refused if each model has its own row type (test/own_rows.sh).
 - That a key can be upgraded or widened with its rows still checked (test/upgraded_keys.sh), and that
   a program can take this package in place of an earlier copy (test/taking_new_package.sh).
+- The steps for the changes that are otherwise refused (test/changes_in_steps.sh).
 - A save's size and speed (test/restart.stet). After two million events, 100,000 rows and 2,000 gaps
   take 1.5 MB, and about 15 ms to save and restore. A million parked keys take about a second.
 - The speed. test/scale.stet runs a million events through each hard case, which takes about 0.1 to
