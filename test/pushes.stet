@@ -1,7 +1,8 @@
 // Pushes each of many parked writes through in turn, and prints how long that took.
-import readmodel { Feed, Model, Numbered, Rejected }
+import readmodel { Feed, Model, Number, Numbered, Rejected, Version }
 
 data Payment { account: Text, cents: Int }
+type Balances = Model<Payment, Text, Int>
 
 fn account_of(payment: Payment) -> Text? { payment.account }
 
@@ -12,11 +13,14 @@ fn add_up(balance: Int?, payment: Payment, lowest: Int) -> Int? {
 }
 
 // Each write takes 1 from an account, and the accounts take turns.
-fn push_all(writes: Int, accounts: Int, overdraft: Int, time_limit: Duration) {
-  log = List.filled_by(writes, at => {
+fn withdrawals(writes: Int, accounts: Int) -> List<Numbered<Payment>> {
+  List.filled_by(writes, at => {
     Numbered { number: at + 1, event: Payment { account: "account {at % accounts}", cents: -1 } }
   })
+}
 
+fn push_all(writes: Int, accounts: Int, overdraft: Int, time_limit: Duration) {
+  log = withdrawals(writes, accounts)
   var feed = Feed<Payment>.new(5s), balances = Model.new(account_of, add_up(_, _, 0))
   parked = balances.apply(feed.receive(log, Clock.monotonic()).batch).parked
   if parked.size != accounts { panic("every account should be parked") }
@@ -37,10 +41,82 @@ fn push_all(writes: Int, accounts: Int, overdraft: Int, time_limit: Duration) {
   }
 }
 
+// A strict model, and a strict rebuild that has caught up with it.
+type Blocked { feed: Feed<Payment>, balances: Balances }
+
+// These writes are pushed in version 1 before the rebuild starts. Each gap is given up on at once.
+fn Blocked.new(log: [Numbered<Payment>], pushed: [Number]) -> Blocked {
+  var feed = Feed<Payment>.new(0s), balances = Balances.new(account_of, add_up(_, _, 0))
+  _ = balances.apply(feed.receive(log, Clock.monotonic()).batch)
+  for number in pushed { _ = balances.push(1, number, add_up(_, _, -1000)) }
+  balances.rebuild(account_of, add_up(_, _, 0))
+  _ = balances.apply(feed.replay(0, log))
+  if balances.blocker != pushed.min() { panic("the rebuild isn't blocked on the first push") }
+  Blocked { feed, balances }
+}
+
+// With no blocker, the rebuild has to take over.
+fn Blocked.push(edit self, version: Version, number: Number, blocker: Int?) {
+  pushed = @balances.push(version, number, add_up(_, _, -1000))
+  if not pushed.went_through { panic("write {number} didn't go through") }
+  if @balances.blocker != blocker { panic("the blocker is wrong after write {number}") }
+  if pushed.report.took_over != (blocker is none) { panic("the takeover is wrong at {number}") }
+}
+
+// Takes the steps in turn, and panics as soon as they have taken 2 s.
+fn timed<E>(title: Str, steps: Int, step: fn(Int) fails E) {
+  start = Clock.monotonic()
+  for at in 0..steps {
+    step(at)
+    if Clock.monotonic() - start >= 2s { panic("{title}: {at} of {steps} steps took 2 s") }
+  }
+
+  Console.print("{title}: {(Clock.monotonic() - start).ms()} ms")
+}
+
+fn numbers_to(last: Int) -> List<Number> { List.filled_by(last, at => at + 1) }
+
+fn push_in_rebuild(writes: Int) {
+  var upward = Blocked.new(withdrawals(writes, writes), numbers_to(writes))
+  var downward = copy upward
+  timed("in the rebuild, upward", writes, at => {
+    upward.push(2, at + 1, if at + 1 < writes { at + 2 } else { none })
+  })
+
+  timed("in the rebuild, downward", writes, at => {
+    downward.push(2, writes - at, if at + 1 < writes { 1 } else { none })
+  })
+}
+
+fn push_beside_rebuild(writes: Int) {
+  var blocked = Blocked.new(withdrawals(writes, writes), [writes])
+  timed("beside the rebuild", writes - 1, at => blocked.push(1, writes - 1 - at, writes - 1 - at))
+  if blocked.balances.live.version != 1 { panic("version 1 isn't live") }
+}
+
+// The log starts with a write for each of 1,000 accounts.
+fn push_first_thousand(title: Str, log: [Numbered<Payment>]) {
+  var blocked = Blocked.new(log, numbers_to(1000))
+  timed(title, 1000, at => blocked.push(2, at + 1, if at < 999 { at + 2 } else { none }))
+  for at in 0..1000 {
+    if blocked.balances.get("account {at}") != -1 { panic("{title}: the balances are wrong") }
+  }
+}
+
 fn main() {
   push_all(100_000, accounts: 100_000, overdraft: 1000, time_limit: 2s)
 
   // These take under a second, and a push that searched the keys or a backlog would take minutes.
   push_all(1_000_000, accounts: 1_000_000, overdraft: 1000, time_limit: 15s)
   push_all(1_000_000, accounts: 1, overdraft: 1_000_000, time_limit: 15s)
+
+  push_in_rebuild(100_000)
+  push_beside_rebuild(100_000)
+  push_first_thousand("a thousand writes", withdrawals(1000, 1000))
+  push_first_thousand("with 999 parked behind each", withdrawals(1_000_000, 1000))
+  after_gaps = List.filled_by(1_000_000, at => {
+    Numbered { number: 1002 + 2 * at, event: Payment { account: "other", cents: 1 } }
+  })
+
+  push_first_thousand("with a million gaps", withdrawals(1000, 1000) + after_gaps)
 }
