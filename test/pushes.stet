@@ -1,5 +1,7 @@
 // Pushes each of many parked writes through in turn, and prints how long that took.
+import random
 import readmodel { Feed, Model, Number, Numbered, Rejected, Version }
+import sorted { SortedSet }
 
 data Payment { account: Text, cents: Int }
 type Balances = Model<Payment, Text, Int>
@@ -103,6 +105,41 @@ fn push_first_thousand(title: Str, log: [Numbered<Payment>]) {
   }
 }
 
+// Makes these pushes of accounts' first writes, and polls after each. Every poll gives up on a gap,
+// and parks a write in both versions. The last account's write blocks the rebuild throughout.
+fn push_between_polls(title: Str, accounts: Int, pushes: [(Version, Number)]) {
+  var blocked = Blocked.new(withdrawals(10 * accounts, accounts), [accounts])
+  var in_live = Set.of([accounts]), in_rebuild = Set<Int>(), in_the_way = SortedSet.of([accounts])
+  timed(title, pushes.size, at => {
+    (version, number) = pushes[at]
+    if version == 1 { in_live.add(number) } else { in_rebuild.add(number) }
+    _ = if in_live.has(number) and not in_rebuild.has(number) {
+      in_the_way.add(number)
+    } else {
+      in_the_way.remove(number)
+    }
+
+    blocked.push(version, number, in_the_way.first())
+    event = Payment { account: "new", cents: -1 }
+    news = [Numbered { number: blocked.feed.position + 2, event }]
+    _ = blocked.balances.apply(blocked.feed.receive(news, Clock.monotonic()).batch)
+  })
+}
+
+// Each write is pushed in both versions.
+fn push_in_any_order(accounts: Int) {
+  var pushes = List<(Version, Number)>()
+  for number in 1..accounts { pushes.extend([(1, number), (2, number)]) }
+  push_between_polls("upward, in the live version first", accounts, pushes)
+  push_between_polls("downward, in the rebuild first", accounts, pushes.reversed())
+
+  var rng = random.new(1)
+  rng.shuffle(edit pushes)
+  push_between_polls("shuffled", accounts, pushes)
+  pushes.sort_by(push => push.0)
+  push_between_polls("shuffled, one version at a time", accounts, pushes)
+}
+
 fn main() {
   push_all(100_000, accounts: 100_000, overdraft: 1000, time_limit: 2s)
 
@@ -110,6 +147,7 @@ fn main() {
   push_all(1_000_000, accounts: 1_000_000, overdraft: 1000, time_limit: 15s)
   push_all(1_000_000, accounts: 1, overdraft: 1_000_000, time_limit: 15s)
 
+  push_in_any_order(50_000)
   push_in_rebuild(100_000)
   push_beside_rebuild(100_000)
   push_first_thousand("a thousand writes", withdrawals(1000, 1000))
