@@ -35,6 +35,8 @@
 18. A rebuild that's left out never keeps an undamaged save from restoring.
 19. A save that succeeds restores, given the same types and its labels. So does every good save that
     an earlier release of this package made.
+20. Pushes take about as long with a rebuild that has caught up as without one, in any order, and the
+    blocker is right after each.
 
 ## Other rules
 - Every key waits behind a gap, since the missing event could belong to any of them.

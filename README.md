@@ -122,9 +122,10 @@ The version keeps its fold, its label and its permission.
   the model catches up and tries it with the version's own fold. Push it again then. A save from
   after the push has its result, and needs no offer of your fold.
 
-A push takes the same time however many other keys are parked, unless a rebuild has caught up. Then
-it looks through that rebuild's parked events for the blocker, as a retry does, which takes about
-0.6 ms for 100,000. So to clear that many from a rebuild, retry it.
+A push takes about the same time however many other events are parked, in either version and in any
+order. Once a rebuild has caught up, the first push looks through its parked events and its gaps, which
+takes about 20 ms for a million, and so does the first after a retry or a restore. The model then keeps
+the number of each event that's in the way, until the rebuild ends or there's a retry.
 
 ## When a rebuild is blocked
 
@@ -407,7 +408,8 @@ bytes were accepted. But the proofs take the save as their start, and don't look
 - A save's size and speed (test/restart.stet). After two million events, 100,000 rows and 2,000 gaps
   take 1.5 MB, and about 15 ms to save and restore. A million parked keys take about a second.
 - The speed. test/scale.stet runs a million events through each hard case, which takes about 0.1 to
-  0.4 s a case. test/pushes.stet pushes 100,000 parked writes in turn, in under 0.1 s.
+  0.4 s a case. test/pushes.stet pushes 100,000 parked writes in turn in under 0.1 s, with or
+  without a rebuild that has caught up.
 - That memory doesn't grow with the events that have no key or are dropped (test/memory.stet).
 
 tests/ checks the calls by example, with thousands of gaps and keys in one call, and against plain

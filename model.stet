@@ -3,7 +3,7 @@ import bytes { Anywhere, Bytes }
 import ./batch { Batch, Number, Position }
 import ./envelope { Damaged, seal, unseal }
 import ./rows { Fold }
-import ./view { KeyOf, PackedView, Parked, SavedView, Version, View, Visibility }
+import ./view { KeyOf, PackedView, Parked, SavedView, Setbacks, Version, View, Visibility }
 
 pub type Model<Event: Owned + Copy, K: Key + Owned + Copy, Row: Owned + Copy> {
   // The version that readers see.
@@ -14,6 +14,8 @@ pub type Model<Event: Owned + Copy, K: Key + Owned + Copy, Row: Owned + Copy> {
   // rebuild's `visibility` of it says why: it's parked, it was skipped, or if it's visible, it was
   // dropped.
   pub readonly blocker: Number? = none,
+  // All that's in a blocked rebuild's way. Only pushes need it, so it's kept from the first one on.
+  setbacks: Setbacks? = none,
   newest_version: Version = 1,
 }
   // A write that's visible stays visible, and one that's parked is never lost. That covers a
@@ -25,6 +27,9 @@ pub type Model<Event: Owned + Copy, K: Key + Owned + Copy, Row: Owned + Copy> {
   // A blocker is the first event that a rebuild which has caught up really lacks.
   claim if @blocker is some(number) {
     @next is some(next) and next.position == @live.position and next.first_lacks(@live, number)
+  }
+  claim if @setbacks is some(setbacks) {
+    @next is some(next) and next.position == @live.position and setbacks.is_up_to_date(next, @live)
   }
   // A version's number is never used again.
   claim @live.version <= @newest_version
@@ -197,10 +202,18 @@ pub fn Model.apply(edit self, batch: Batch<Event>) -> Report<K> fails Behind {
 
   if not @live.can_take(batch) { fail Behind { position: @live.position } }
 
+  after = @live.position
   var parked = @live.advance(batch, none)
-  if edit @next is some(next) and next.can_take(batch) { parked.append(next.advance(batch, @live)) }
+  if edit @next is some(next) and next.can_take(batch) {
+    parked.append(next.advance(batch, @live))
+    if edit @setbacks is some(setbacks) {
+      numbers = batch.events.map(each => each.number).filter(number => number > after)
+      proof setbacks.after_batch(batch, numbers, old @next else next, old @live, next, @live)
+      setbacks.look_at(numbers, next, @live)
+    }
+  }
 
-  // No batch can clear a blocker, so there's no need to search again while there is one.
+  // No batch can clear a blocker, so there's no need to look again while there is one.
   Report { parked, took_over: @blocker is none and @take_over_if_ready() }
 }
 
@@ -238,8 +251,9 @@ pub fn Model.retry(edit self, version: Version, take fold: Fold<Event, Row>) -> 
     fail NoSuchVersion { version }
   }
 
-  // The retry may have applied the event that was in the way.
+  // The retry may have applied any of the parked events, so the search starts again.
   @blocker = none
+  @setbacks = none
   Report { parked, took_over: @take_over_if_ready() }
 }
 
@@ -302,8 +316,17 @@ pub fn Model.push(
     return Pushed { went_through: false, report: Report { parked: [], took_over: false } }
   }
 
-  parked: List<Parked<K>> = if view.push(number, fold) is some(left) { [left] } else { [] }
+  (applied, left) = view.push(number, fold)
+  parked: List<Parked<K>> = if left is some(key) { [key] } else { [] }
   went_through = view.visibility(number) == :visible
+  if @next is some(next) and next.position == @live.position {
+    if edit @setbacks is some(setbacks) {
+      proof setbacks.after_push(applied, old @next else next, old @live, next, @live)
+      setbacks.look_at(applied, next, @live)
+    } else {
+      @setbacks = Setbacks.find(next, @live)
+    }
+  }
 
   // The push may have applied the event that was in the way.
   @blocker = none
@@ -326,6 +349,7 @@ pub fn Model.rebuild(
   @newest_version = @newest_version.checked_add(1) else panic("no model is rebuilt 2^63 times")
   @next = View.new(@newest_version, label, key_of, fold)
   @blocker = none
+  @setbacks = none
   @newest_version
 }
 
@@ -367,6 +391,7 @@ pub fn Model.cancel_rebuild(edit self) {
 
   @next = none
   @blocker = none
+  @setbacks = none
 }
 
 fn Model.to_saved(self) -> SavedModel<Event, K, Row> fails NoLabel {
@@ -464,9 +489,15 @@ fn Model.take_over_if_ready(edit self) -> Bool {
   next = @next else return false
   if next.position != @live.position { return false }
 
-  @blocker = next.first_setback(@live)
+  @blocker = if edit @setbacks is some(setbacks) {
+    setbacks.first(next, @live)
+  } else {
+    next.first_setback(@live)
+  }
+
   if @blocker is not none { return false }
 
+  @setbacks = none
   @live = @next.take() else panic("the rebuild was just seen")
   true
 }

@@ -1,4 +1,6 @@
 // One version of a read model: its rows, and a record of which events went into them.
+part setbacks
+
 import bytes { Anywhere, Bytes }
 import ./batch { Batch, Number, Numbered, Position, has_number, is_ascending }
 import ./envelope { Damaged }
@@ -336,23 +338,6 @@ fn Backlog.to_parked<Event: Owned, K: Owned + Copy>(self, version: Version, key:
   Parked { version, key, number: @events[0].number, reason: @reason }
 }
 
-// Returns the first event that would be set back if this view replaced `live`: one that's visible
-// there and parked here, one that arrived there and was skipped here, or one that was dropped here
-// without permission.
-internal fn View.first_setback(self, live: View<Event, K, Row>) -> Number? {
-  require @position == live.position
-  claim if result is some(number) {
-    @first_lacks(live, number)
-  } else {
-    @has_all_of(live) and @drops_only_if_allowed()
-  }
-
-  var setbacks = @held.keys().filter(number => live.visibility(number) == :visible)
-  if @skipped.first_outside(live.skipped) is some(number) { setbacks.push(number) }
-  if not @may_drop and @first_dropped is some(number) { setbacks.push(number) }
-  setbacks.min()
-}
-
 internal fn View.allow_dropping(edit self) { @may_drop = true }
 
 // A batch that starts further on would make the events in between look like a gap.
@@ -477,16 +462,20 @@ internal fn View.retry(edit self, take fold: Fold<Event, Row>) -> List<Parked<K>
       keys[at..].has(other) or @folded.rejection(other, backlog.events[0].event) == backlog.reason
     }
 
-    @retry_key(key)
+    _ = @retry_key(key)
   }
 
   @parked()
 }
 
 // Tries a parked write with this fold, and then the rest of its key's events with the view's own.
-// Returns the key, if it's left parked.
-internal fn View.push(edit self, number: Number, take fold: Fold<Event, Row>) -> Parked<K>? {
-  claim @is_pushed(old self, number, old fold)
+// Returns the numbers that it applied, and the key if it's left parked.
+internal fn View.push(
+  edit self,
+  number: Number,
+  take fold: Fold<Event, Row>,
+) -> (List<Number>, Parked<K>?) {
+  claim @is_pushed(old self, number, old fold) and @unparks_only(result.0, old self)
 
   claim if (old @held).get(number) is some(key) and (old @backlogs).get(key) is some(was) {
     if was.events[0].number != number {
@@ -503,12 +492,17 @@ internal fn View.push(edit self, number: Number, take fold: Fold<Event, Row>) ->
     }
   }
 
-  key = try copy @held.get(number)
+  key = copy @held.get(number) else return ([], none)
 
   // A write can't pass an earlier one of its key.
   is_oldest = @backlogs.get(key)?.events[0].number == number
-  if is_oldest and @retry_oldest(key, fold) { @retry_key(key) }
-  @backlogs.get(key)?.to_parked(@version, key)
+  var applied = List<Number>()
+  if is_oldest and @retry_oldest(key, fold) is not none {
+    applied = @retry_key(key)
+    applied.push(number)
+  }
+
+  (applied, @backlogs.get(key)?.to_parked(@version, key))
 }
 
 // Whether a key is parked on this very write, and this fold accepts it. Only claims call this, but
@@ -521,21 +515,29 @@ internal fn View.can_push(self, number: Number, fold: read Fold<Event, Row>) -> 
   true
 }
 
-fn View.retry_key(edit self, key: K) {
+// Returns the numbers that it applied.
+fn View.retry_key(edit self, key: K) -> List<Number> {
   claim if @backlogs.get(key) is some(backlog) {
     @folded.rejection(key, backlog.events[0].event) == backlog.reason
   }
 
-  claim @changes_only(key, old self)
+  claim @changes_only(key, old self) and @unparks_only(result, old self)
 
-  while @retry_oldest(key, none) { decreases @held.size }
+  var applied = List<Number>()
+  while @retry_oldest(key, none) is some(number) {
+    decreases @held.size
+
+    applied.push(number)
+  }
+
+  applied
 }
 
 // Tries the event that a key is parked on, with `one_off` or else the view's own fold. Returns
-// false if it fails, or the key isn't parked.
-fn View.retry_oldest(edit self, key: K, one_off: read Fold<Event, Row>?) -> Bool {
-  claim if result { @held.size < old @held.size }
-  claim if not result and one_off is none and @backlogs.get(key) is some(backlog) {
+// its number, or none if it fails or the key isn't parked.
+fn View.retry_oldest(edit self, key: K, one_off: read Fold<Event, Row>?) -> Number? {
+  claim if result is not none { @held.size < old @held.size }
+  claim if result is none and one_off is none and @backlogs.get(key) is some(backlog) {
     @folded.rejection(key, backlog.events[0].event) == backlog.reason
   }
 
@@ -547,15 +549,16 @@ fn View.retry_oldest(edit self, key: K, one_off: read Fold<Event, Row>?) -> Bool
       and identical(past.fold, one_off else @folded.fold)
   }
 
-  edit backlog = @backlogs.get(key) else return false
+  edit backlog = @backlogs.get(key) else return none
   @folded.apply(key, backlog.events[0], one_off) catch Rejected { reason } {
     backlog.reason = reason
-    return false
+    return none
   }
 
-  @held.swap_remove(backlog.events.remove(0).number)
+  number = backlog.events.remove(0).number
+  @held.swap_remove(number)
   if backlog.events.is_empty() { @backlogs.swap_remove(key) }
-  true
+  number
 }
 
 // Whether the write with this number is visible, for claims.
@@ -656,8 +659,32 @@ internal spec fn View.has_taken_batch(self, batch: Batch<Event>, after: Int) -> 
   }
 }
 
+// Whether this view has taken just the batch's new numbers, and left the earlier ones as they were.
+internal spec fn View.has_advanced(
+  self,
+  batch: Batch<Event>,
+  earlier: View<Event, K, Row>,
+) -> Bool {
+  @position == max(earlier.position, batch.end())
+    and (every number in 1..=earlier.position {
+      @shows(number) == earlier.shows(number) and @taken.has(number) == earlier.taken.has(number)
+    })
+    and (every each in batch.events { each.number <= earlier.position or @taken.has(each.number) })
+    and every number: Int {
+      if number > earlier.position and @taken.has(number) { has_number(batch.events, number) }
+    }
+}
+
 spec fn View.keeps_held_of(self, earlier: View<Event, K, Row>) -> Bool {
   every number, key in earlier.held { @held.get(number) == key or @folded.has_applied(key, number) }
+}
+
+// Whether this view has parked or skipped nothing since, and has applied no others than these.
+internal spec fn View.unparks_only(self, numbers: [Number], earlier: View<Event, K, Row>) -> Bool {
+  @position == earlier.position
+    and identical(@skipped, earlier.skipped)
+    and (every number, _ in @held { earlier.held.has(number) })
+    and every number, _ in earlier.held { @held.has(number) or numbers.has(number) }
 }
 
 spec fn View.changes_only(self, key: K, earlier: View<Event, K, Row>) -> Bool {

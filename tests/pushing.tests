@@ -140,6 +140,23 @@ test "a push in the live version can block a rebuild earlier, and doesn't change
   expect balances.push(2, 3, lenient) == went_through([], took_over: true)
 }
 
+test "a rebuild is blocked by a write that a push let follow, or that came between pushes" {
+  var feed = hasty_feed(), balances = strict_after(edit feed, log + more_for_bo)
+  _ = balances.push(1, 3, lenient)
+  balances.rebuild(account_of, refuse)
+  _ = balances.apply(feed.replay(0, log + more_for_bo))
+  expect balances.push(2, 1, lenient).went_through and balances.blocker == 3
+
+  // Write 5 follows 2 in the live version, and 8 is applied there.
+  expect balances.push(1, 2, lenient).went_through and balances.blocker == 2
+  _ = balances.apply(release(edit feed, [pay(8, "di", 1)]))
+  for (number, blocker) in [(2, 3), (4, 3), (3, 5), (5, 8)] {
+    expect balances.push(2, number, lenient).went_through and balances.blocker == blocker
+  }
+
+  expect balances.push(2, 8, lenient).report.took_over
+}
+
 test "pushing a write that isn't parked causes no takeover, though the rebuild is ready" {
   var balances = Balances.new(account_of, strict)
   balances.rebuild(account_of, strict)
