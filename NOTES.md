@@ -37,6 +37,7 @@
     an earlier release of this package made.
 20. Pushes take about as long with a rebuild that has caught up as without one, in any order, and the
     blocker is right after each.
+21. A version's skipped gaps have just the numbers that it calls skipped, whichever saves were restored.
 
 ## Other rules
 - Every key waits behind a gap, since the missing event could belong to any of them.

@@ -80,6 +80,7 @@ demo/main.stet goes further, with two models, gaps and a retry.
 | `model.blocker` | The event that keeps a rebuild from taking over, though it has caught up. It's the lowest number in the way, whether the rebuild parked, skipped or dropped it. |
 | `model.allow_dropping(version)` | Lets that rebuild drop events, both those it has passed and those to come, and reports whether it `took_over`. For the live version it does nothing, and for any other it fails with `NoSuchVersion`. |
 | `model.live`, `model.next` | The live version and the rebuild, each with its `version`, `label`, `position`, `rows()`, `parked()`, `is_parked(key)` and `visibility(number)`. |
+| `model.live.skipped_gaps()` | Lists the gaps that a version has skipped, in order, as `Gap`s like the feed's. A rebuild has its own. |
 | `model.save()` | Returns bytes. Fails with `NoLabel` if a version's label is missing or empty, naming the live one first, or with `TooDeep` if something can't be read back. |
 | `Model.restore(save, offers)` | Returns the `model`, and the rebuild that was `left_out` if its label wasn't offered. Fails with `NotOffered` if the live version's wasn't, or with `Damaged`. |
 
@@ -220,6 +221,9 @@ until you repeat it. Save after each of those.
 - **Waits begin again.** Each open gap gets its full wait, from the first time that the restored feed
   is given. A gap that was given up on before the feed's save isn't reported again, and a later one
   can be.
+- **Ask the model which writes it lacks,** with `model.live.skipped_gaps()`. A feed from an older save
+  may release an event that the model had skipped, and then lists no gap for it. The model stays
+  without that event until a rebuild is replayed it.
 - **A label is your word for the functions,** and nothing checks them. If it's offered twice, the
   first is used. A retry keeps the label, so from then on offer the mended fold under it. Restoring
   retries nothing, and never causes a takeover.
@@ -305,6 +309,8 @@ Of a model:
   version had at the time.
 - A write is visible just when the live version has folded its event into that row, or has no key for
   it. Otherwise `visibility` gives the live version's reason: pending, parked or skipped.
+- A version's `skipped_gaps()` have just the numbers that it calls skipped. They're in order, and no
+  two touch.
 - A write that's visible stays visible, and one that's parked stays so until it's visible. So a
   rebuild takes over only when it has applied, or has no key for, every event that the old version
   applied. Its rows can still differ, even for a write that was pushed.

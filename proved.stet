@@ -60,6 +60,7 @@ pub fn read_model(model: Model<Int, Int, Int>, key: Int, number: Number) {
   _ = model.is_visible(number)
   _ = model.replay_position()
   _ = model.live.parked()
+  _ = model.live.skipped_gaps()
   _ = model.live.is_parked(key)
 }
 

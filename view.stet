@@ -4,7 +4,7 @@ part setbacks
 import bytes { Anywhere, Bytes }
 import ./batch { Batch, Number, Numbered, Position, has_number, is_ascending }
 import ./envelope { Damaged }
-import ./gaps { Gap, Gaps, covers }
+import ./gaps { Gap, Gaps, are_apart_before, covers }
 import ./packed {
   Packed, pack, pack_events, pack_parked_keys, unpack, unpack_events, unpack_parked_keys,
 }
@@ -321,6 +321,15 @@ pub fn View.visibility(self, number: Number) -> Visibility {
   if number > @position { return :pending }
   if @held.has(number) { return :parked }
   if @skipped.has(number) { :skipped } else { :visible }
+}
+
+// Returns the gaps that this version has skipped, in order. They can differ from those that the
+// feed gave up on, after a replay or if the two were restored from different times.
+pub fn View.skipped_gaps(self) -> [Gap] {
+  claim every number: Number { covers(result, number) == (@visibility(number) == :skipped) }
+  claim are_apart_before(@position, result)
+
+  @skipped.list
 }
 
 pub fn View.is_parked(self, key: read K) -> Bool { @backlogs.has(key) }

@@ -264,6 +264,7 @@ fn expect_same(view: View<Job, Int, List<Int>>, plain: PlainView, shape: Shape) 
   expect view.version == plain.version and view.position == plain.position
   expect view.rows() == plain.rows()
   expect view.parked() == plain.stuck_on()
+  expect numbers_in(view.skipped_gaps()) == plain.skipped
   for key in 0..shape.most_keys {
     expect view.is_parked(key) == plain.parked.any(job => plain.key(job) == key)
   }
