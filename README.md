@@ -353,6 +353,8 @@ Of saving and restoring:
 - Each restored version has the functions of the first offer with its label.
 - A rebuild is left out, and reported, just when its label isn't offered, and is then never read as
   your types. A restore only fails with `NotOffered` for the live version's label.
+- Leaving aside the step to bytes and back, a restored model goes on numbering versions from where it
+  was. Each rebuild gets the next number, so one that's left out never has its number used again.
 - A restored rebuild that has caught up has a `blocker` just when an event is in its way.
 - `NoLabel` comes just when a version has no label, and names the live one first.
 
@@ -360,7 +362,6 @@ Of saving and restoring:
 - A feed's position, waiting events and gaps given up on.
 - Each version's number, label, position, rows, skipped numbers, parked events with their order and
   reasons, first dropped event and permission.
-- The number that the model's next rebuild will get.
 
 The proofs cover just the two ends: saving gathers all of those, and restoring builds a feed or a model
 from just what it's handed. They don't cover writing each one to the bytes, reading it back or handing

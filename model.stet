@@ -35,6 +35,7 @@ pub type Model<Event: Owned + Copy, K: Key + Owned + Copy, Row: Owned + Copy> {
   claim @live.version <= @newest_version
   claim if @next is some(next) { @live.version < next.version == @newest_version }
   claim every method { @newest_version >= old @newest_version }
+  claim every method except [rebuild] { @newest_version == old @newest_version }
 
 // What a save holds. The blocker follows from the two versions.
 data SavedModel<Event: Owned, K: Key + Owned, Row: Owned> {
@@ -116,6 +117,13 @@ pub fn Model.new(
 pub fn Model.save<Event: Bytes<Anywhere> + Owned + Copy, K: Bytes<Anywhere> + Key + Owned + Copy, Row: Bytes<Anywhere> + Owned + Copy>(
   self,
 ) -> List<u8> fails NoLabel | TooDeep {
+  // The save says how far the numbering of versions has got.
+  claim if succeeds {
+    any seal<PackedModel>(_, packed) returned save {
+      save == result and packed.newest_version == @newest_version
+    }
+  }
+
   SavedModel { live, next, newest_version } = @to_saved()
   seal(:model, PackedModel { live: live.pack(), next: next?.pack(), newest_version })
 }
@@ -128,6 +136,15 @@ pub fn Model.restore<Event: Bytes<Anywhere> + Owned + Copy, K: Bytes<Anywhere> +
   offers: [Offer<Event, K, Row>],
 ) -> Restored<Event, K, Row> fails Damaged | NotOffered {
   claim if succeeds { result.model.has_functions_from(offers) }
+
+  // The numbering goes on from there, so a rebuild that's left out never has its number used again.
+  claim if succeeds and unseal<PackedModel>(:model, save) returns packed {
+    result.model.newest_version == packed.newest_version
+  }
+
+  claim if succeeds and result.left_out is some(rebuild) {
+    rebuild.version <= result.model.newest_version
+  }
 
   Model.from_packed(unseal<PackedModel>(:model, save), offers)
 }
@@ -340,7 +357,7 @@ pub fn Model.rebuild(
   take fold: Fold<Event, Row>,
   label: Str = "",
 ) -> ignorable Version {
-  claim identical(@live, old @live) and result > old @newest_version
+  claim identical(@live, old @live) and result == old @newest_version + 1
   claim @next is some(next)
     and next.is_made_with(result, label, old key_of, old fold)
     and next.is_blank()
@@ -413,6 +430,7 @@ fn Model.from_packed<Event: Bytes<Anywhere> + Owned + Copy, K: Bytes<Anywhere> +
   offers: [Offer<Event, K, Row>],
 ) -> Restored<Event, K, Row> fails Damaged | NotOffered {
   claim if succeeds { result.model.has_functions_from(offers) }
+  claim if succeeds { result.model.newest_version == packed.newest_version }
 
   // A label that isn't offered is only refused if it's the live version's.
   claim if fails NotOffered { version, label } {
