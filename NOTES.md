@@ -1,14 +1,12 @@
 # Notes
 
 ## Open questions about the spec
-1. Should a push go through if the write is parked behind an earlier event of its key? The ticket
-   says that a parked write is folded in, but SPEC.md and rule 2 have each key's events applied in
-   order. Today the order wins: the push doesn't go through, no fold is called, and the report gives
-   the event that the key is parked on, which has to be pushed or retried first.
+None.
 
 ## Rules that must always hold
 1. A model never applies an event twice, however often it's delivered.
-2. A model applies each key's events in the order of their numbers.
+2. A model applies each key's events in the order of their numbers. So a write that's parked behind an
+   earlier one of its key doesn't go through, even if it's pushed.
 3. A gap is given up on only after the full wait, and every such gap is reported by number.
 4. An event that fails holds up its own key and no other, and none of that key's events is lost.
 5. A write is called visible only if the model has applied it, and from then on it stays visible,

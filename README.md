@@ -84,8 +84,9 @@ demo/main.stet goes further, with two models, gaps and a retry.
 | `model.save()` | Returns bytes. Fails with `NoLabel` if a version's label is missing or empty, naming the live one first, or with `TooDeep` if something can't be read back. |
 | `Model.restore(save, offers)` | Returns the `model`, and the rebuild that was `left_out` if its label wasn't offered. Fails with `NotOffered` if the live version's wasn't, or with `Damaged`. |
 
-- **Keep rows small,** since the fold makes a new row for each event. A model's versions share their
-  key and row types, so use a variant if a row's shape changes.
+- **Keep rows small,** since the fold makes a new row for each event. A list that grows with each of
+  100,000 events takes most of a minute. A model's versions share their key and row types, so use a
+  variant if a row's shape changes.
 - **Give each `receive` all that your store has in `feed.open_gaps()`,** since the feed gives up on
   what it isn't given. If you read by the page, add one page after `feed.highest`, as the demo does.
   One page after `feed.position` isn't enough, because it can end before a gap that has filled.
@@ -297,6 +298,13 @@ so long as you commit each file that `stet accept` writes.
   together, and have your store replay the same event under the same number. Nothing checks those.
 - **A late event is reported, and only a replay picks it up,** to a rebuild or a model that hasn't
   passed its number. A version that has passed it goes on calling it skipped.
+- **One value that's too deep stops every save,** for as long as it's waiting, parked or in a row, and
+  `TooDeep` doesn't say which. JSON is read deeper than a save can hold, so limit what senders give you.
+- **A rebuild with no label stops the saves too,** even once it has taken over. No call adds a label,
+  so it takes another rebuild.
+- **Saving takes about three times the model's memory.**
+- **A rollback only excuses a rebuild that's left out.** An older release finds a save `Damaged` if the
+  live rows have a field that it doesn't know, or a new kind of event is parked or waiting in it.
 
 ## What's proved
 
@@ -406,6 +414,7 @@ bytes were accepted. But the proofs take the save as their start, and don't look
 - That a restored feed or model answers every later call as the saved one would have. Saves from
   different times are tested together against the plain versions in tests/.
 - That an older release restores a save whose left-out rebuild has types that it doesn't know.
+- That a save which succeeds restores, even with values that are deep or odd.
 - That damaged bytes are refused, and that restoring calls no key function or fold.
 - That a program with its own types can be released, and can restart (test/importer.sh).
 - That a change of places is refused if each model has its own row type (test/own_rows.sh).
@@ -413,7 +422,7 @@ bytes were accepted. But the proofs take the save as their start, and don't look
   a program can take this package in place of an earlier copy (test/taking_new_package.sh).
 - The steps for the changes that are otherwise refused (test/changes_in_steps.sh).
 - A save's size and speed (test/restart.stet). After two million events, 100,000 rows and 2,000 gaps
-  take 1.5 MB, and about 15 ms to save and restore. A million parked keys take about a second.
+  take 1.5 MB, and about 15 ms to save and restore. A million parked keys take under two seconds.
 - The speed. test/scale.stet runs a million events through each hard case, which takes about 0.1 to
   0.4 s a case. test/pushes.stet pushes 100,000 parked writes in turn in under 0.1 s, with or
   without a rebuild that has caught up.

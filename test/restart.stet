@@ -5,7 +5,7 @@ const log_size = 2_000_000
 const page_size = 1000
 const patience = 5s
 
-// A restart takes about a second at most, and one with a quadratic step takes minutes.
+// A restart takes about two seconds at most, and one with a quadratic step takes minutes.
 const time_limit = 15s
 
 data Payment { account: Text, cents: Int }
