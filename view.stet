@@ -546,6 +546,10 @@ fn View.retry_key(edit self, key: K) -> List<Number> {
 // its number, or none if it fails or the key isn't parked.
 fn View.retry_oldest(edit self, key: K, one_off: read Fold<Event, Row>?) -> Number? {
   claim if result is not none { @held.size < old @held.size }
+  claim every each: Number {
+    @held.has(each) == ((old @held).has(each) and result != each)
+  }
+
   claim if result is none and one_off is none and @backlogs.get(key) is some(backlog) {
     @folded.rejection(key, backlog.events[0].event) == backlog.reason
   }
