@@ -484,7 +484,8 @@ internal fn View.push(
   number: Number,
   take fold: Fold<Event, Row>,
 ) -> (List<Number>, Parked<K>?) {
-  claim @is_pushed(old self, number, old fold) and @unparks_only(result.0, old self)
+  claim @is_pushed(old self, number, old fold)
+  claim @unparks_only(result.0, old self)
 
   claim if (old @held).get(number) is some(key) and (old @backlogs).get(key) is some(was) {
     if was.events[0].number != number {
@@ -545,9 +546,13 @@ fn View.retry_key(edit self, key: K) -> List<Number> {
 // Tries the event that a key is parked on, with `one_off` or else the view's own fold. Returns
 // its number, or none if it fails or the key isn't parked.
 fn View.retry_oldest(edit self, key: K, one_off: read Fold<Event, Row>?) -> Number? {
-  claim if result is not none { @held.size < old @held.size }
-  claim every each: Number {
-    @held.has(each) == ((old @held).has(each) and result != each)
+  claim if result is some(number) {
+    number == (old @backlogs).get(key)?.events[0].number
+      and @held.size < old @held.size
+      and not @held.has(number)
+      and @unparks_only([number], old self)
+  } else {
+    identical(@held, old @held) and @unparks_only([], old self)
   }
 
   claim if result is none and one_off is none and @backlogs.get(key) is some(backlog) {
