@@ -23,8 +23,7 @@ stet accept
 program "$(wrapper Total Int)" "$total" "$has_paid" \
   'keep("balances", by_name, total); keep("payers", by_name, has_paid)'
 stet accept
-stet release
-prints out/main 'ann has Total { value: 500 }' 'bo is on 2' 'ann has true' 'bo is on 2'
+prints 'stet run' 'ann has Total { value: 500 }' 'bo is on 2' 'ann has true' 'bo is on 2'
 
 first_release "A record gets its second version." \
   'data Total is Bytes { cents: Int }' \
@@ -59,8 +58,7 @@ stet accept
 program "$account" "$cents" "$has_paid" \
   'keep("balances", account_of, cents); keep("payers", account_of, has_paid)'
 stet accept Payer=Account
-stet release
-prints out/main 'Account { value: "ann" } has 500' 'Account { value: "bo" } is on 2' \
+prints 'stet run' 'Account { value: "ann" } has 500' 'Account { value: "bo" } is on 2' \
   'Account { value: "ann" } has true' 'Account { value: "bo" } is on 2'
 
 wide_id='fn wide_id(payment: Payment) -> Int? { payment.id }'
