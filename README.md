@@ -249,8 +249,8 @@ until you repeat it. Save after each of those.
 
 `stet accept` records your types, and refuses a later release that would misread an old save. To
 convert old values, give the new type an `upgrade` (`stet doc HOW.migrate`). Upgrading a key or a row
-from a plain type to a record, or widening an integer, needs no confirmation, and the rows are still
-checked. A key's `upgrade` has to keep different keys different, or the save is `Damaged`.
+from a built-in type such as `Text` to a record, or widening an integer, needs no confirmation, and the
+rows are still checked. A key's `upgrade` has to keep different keys different, or the save is `Damaged`.
 
 **If your saved/ folder mentions `PackedBacklog` but not `ParkedKeys`,** it's from an earlier copy of
 this package, and taking this one needs a confirmation. Add the package, change none of your own types
@@ -282,6 +282,7 @@ so long as you commit each file that `stet accept` writes.
 |-|-|
 | Upgrade a row and add a model, or change the types of two models, or of a model and its events | Make one change, run `stet accept`, and then make the next. Old types are paired with new ones by a guess, so that also keeps the check sound. |
 | Give a record its second version | Add `is_saved = true` to its line, beside `version = 2` and the `upgrade`. If it's inside another record that has a line for `Bytes`, add that there too. |
+| Upgrade a key or a row from a type that you declared, such as a Decimal, to a record | Keep the old type as it was, for the `upgrade` to take, and run `stet accept OLD=NEW` with their names. |
 | Upgrade two models' keys to one record, `Account` | Upgrade the first to `Account`, and accept. Upgrade the second to a copy of it, `Payer`, and accept. Then change `Payer` to `Account`, delete the copy, and run `stet accept Payer=Account`. |
 | Widen a key to the type that another model's key has | Widen it to a type of its own, such as `type Id = Int where it >= 0` for a `u32`. |
 

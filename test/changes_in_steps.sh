@@ -44,6 +44,19 @@ prints 'stet run' 'ann has Total { dollars: 5 }' 'bo is on 2'
 rm saves/balances
 prints 'stet run' 'ann has Total { dollars: 5 }' 'bo is on 2'
 
+balance='type Balance = Decimal(2)'
+name='type Name = Text where it.size > 0'
+first_release "A declared row and a declared key become records." "$balance" "$name" \
+  'fn name_of(payment: Payment) -> Name? { Name.of(payment.name) }' \
+  'fn balance(_row: Balance?, payment: Payment) -> Balance? { Balance.units(cents_of(payment)) }' \
+  'keep("balances", name_of, balance)'
+program "$balance" "$name" "$(wrapper Total Balance)" "$(wrapper Account Name)" \
+  'fn account_of(payment: Payment) -> Account? { Account { value: try Name.of(payment.name) } }' \
+  'fn total(row: Total?, _payment: Payment) -> Total? { row }' \
+  'keep("balances", account_of, total)'
+stet accept Balance=Total Name=Account
+prints 'stet run' 'Account { value: "ann" } has Total { value: 5.00 }' 'Account { value: "bo" } is on 2'
+
 first_release "Two models' keys become one record." \
   "$cents" "$has_paid" 'keep("balances", by_name, cents); keep("payers", by_name, has_paid)'
 account="$(wrapper Account Text)
