@@ -299,6 +299,8 @@ so long as you commit each file that `stet accept` writes.
   together, and have your store replay the same event under the same number. Nothing checks those.
 - **A late event is reported, and only a replay picks it up,** to a rebuild or a model that hasn't
   passed its number. A version that has passed it goes on calling it skipped.
+- **A feed that's restored more often than its patience never gives up on a gap,** since each restore
+  begins the wait again. Every key stays held up behind that gap.
 - **One value that's too deep stops every save,** for as long as it's waiting, parked or in a row, and
   `TooDeep` doesn't say which. JSON is read deeper than a save can hold, so limit what senders give you.
 - **A rebuild with no label stops the saves too,** even once it has taken over. No call adds a label,
