@@ -1,13 +1,12 @@
 // The labels that stand for a version's key function and fold.
-import ./bank { Balances, account_of, add_up, add_up_within, hasty_feed, pay, release }
+import ./bank { Balances, account_of, add_up, hasty_feed, lenient, pay, strict_after }
 
 test "a version keeps its label through a retry and a takeover" {
   log = [pay(1, "ann", 500), pay(2, "bo", -200)]
-  var feed = hasty_feed(), balances = Balances.new(account_of, add_up_within(_, _, 0), "strict")
-  _ = balances.apply(release(edit feed, log))
+  var feed = hasty_feed(), balances = strict_after(edit feed, log)
   balances.rebuild(account_of, add_up, label: "lenient")
   _ = balances.retry(1, add_up)
-  _ = balances.retry(2, add_up_within(_, _, 1000))
+  _ = balances.retry(2, lenient)
   expect balances.live.label == "strict" and balances.next?.label == "lenient"
   expect balances.apply(feed.replay(0, log)).took_over and balances.live.label == "lenient"
 }

@@ -1,6 +1,8 @@
 // Thousands of gaps, keys and parked events in one call, which the random histories never reach.
 import readmodel { Feed, Gap, Parked }
-import ./bank { Balances, Event, account_of, add_up, add_up_within, hasty_feed, pay, release }
+import ./bank {
+  Balances, Event, account_of, add_up, add_up_within, hasty_feed, pay, release, strict,
+}
 
 const count = 3000
 
@@ -25,7 +27,7 @@ fn overdrawn(version: Int) -> List<Parked<Text>> {
 }
 
 test "thousands of parked keys are all reported and retried, and hold up no other" {
-  var feed = hasty_feed(), balances = Balances.new(account_of, add_up_within(_, _, 0))
+  var feed = hasty_feed(), balances = Balances.new(account_of, strict)
   log = List.filled_by(count, at => pay(at + 1, "account {at}", -5)) + [pay(count + 1, "bo", 1)]
   expect balances.apply(release(edit feed, log)).parked == overdrawn(1)
   expect balances.live.parked() == overdrawn(1) and balances.get("bo") == 1
@@ -36,13 +38,13 @@ test "thousands of parked keys are all reported and retried, and hold up no othe
     expect balances.get("account {at}") == -5 and balances.is_visible(at + 1)
   }
 
-  balances.rebuild(account_of, add_up_within(_, _, 0))
+  balances.rebuild(account_of, strict)
   expect balances.apply(feed.replay(0, log)).parked == overdrawn(2) and balances.blocker == 1
   expect balances.replay_position() == count + 1
 }
 
 test "none of a parked key's thousands of events is lost" {
-  var feed = hasty_feed(), balances = Balances.new(account_of, add_up_within(_, _, 0))
+  var feed = hasty_feed(), balances = Balances.new(account_of, strict)
   _ = balances.apply(release(edit feed, List.filled_by(count, at => pay(at + 1, "ann", -1))))
   for number in 1..=count { expect balances.visibility(number) == :parked }
   expect balances.retry(1, add_up).parked == [] and balances.get("ann") == -count

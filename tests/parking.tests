@@ -1,9 +1,11 @@
 import readmodel { Feed, Parked }
-import ./bank { Balances, Event, account_of, add_up, add_up_within, hasty_feed, pay, release }
+import ./bank {
+  Balances, Event, account_of, add_up, add_up_within, hasty_feed, pay, release, strict,
+}
 
 // Ann's account is parked on number 2, with 4 and 5 behind it.
 fn with_ann_parked(edit feed: Feed<Event>) -> Balances {
-  var balances = Balances.new(account_of, add_up_within(_, _, 0))
+  var balances = Balances.new(account_of, strict)
   log = [
     pay(1, "ann", 5),
     pay(2, "ann", -8),
@@ -30,7 +32,7 @@ test "an event that fails holds up its own key, and no other" {
 
 test "a retry applies a key's events in order, and stops at the next that fails" {
   var feed = hasty_feed(), balances = with_ann_parked(edit feed)
-  expect balances.retry(1, add_up_within(_, _, 0)).parked == [ann_parked(2, "overdrawn by 3")]
+  expect balances.retry(1, strict).parked == [ann_parked(2, "overdrawn by 3")]
   expect balances.retry(1, add_up_within(_, _, 10)).parked == [ann_parked(4, "overdrawn by 23")]
   expect balances.get("ann") == -3 and balances.is_visible(2) and not balances.is_visible(5)
 }
@@ -44,7 +46,7 @@ test "a key that has been retried in full carries on, with the mended fold" {
 }
 
 test "a parked event that's delivered again is still applied only once" {
-  var feed = hasty_feed(), balances = Balances.new(account_of, add_up_within(_, _, 0))
+  var feed = hasty_feed(), balances = Balances.new(account_of, strict)
   batch = release(edit feed, [pay(1, "ann", -1)])
   expect balances.apply(batch).parked.size == 1 and balances.apply(batch).parked == []
   expect balances.get("ann") is none

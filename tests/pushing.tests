@@ -1,14 +1,11 @@
 // Pushing one parked write through, with a fold that's used just for it.
-import readmodel { Feed, NoSuchVersion, Numbered, Offer, Parked, Pushed, Rejected, Report }
-import ./bank { Balances, Event, account_of, add_up, hasty_feed, pay, release }
+import readmodel { NoSuchVersion, Numbered, Parked, Pushed, Rejected, Report }
+import ./bank {
+  Balances, Event, account_of, hasty_feed, lenient, pay, release, restored, strict, strict_after,
+  two_overdraw,
+}
 
-// With the strict fold, ann has 600, bo is parked on 2, and cy is parked on 3.
-const log: List<Numbered<Event>> = [
-  pay(1, "ann", 500),
-  pay(2, "bo", -200),
-  pay(3, "cy", -900),
-  pay(4, "ann", 100),
-]
+const log = two_overdraw
 
 const more_for_bo: List<Numbered<Event>> = [
   pay(5, "bo", 300),
@@ -16,30 +13,12 @@ const more_for_bo: List<Numbered<Event>> = [
   pay(7, "bo", 350),
 ]
 
-fn within_overdraft(balance: Int?, event: Event, overdraft: Int) -> Int? {
-  total = try add_up(balance, event)
-  if total < -overdraft { fail Rejected { reason: "overdrawn" } }
-  total
-}
-
-fn strict(balance: Int?, event: Event) -> Int? { within_overdraft(balance, event, 0) }
-fn lenient(balance: Int?, event: Event) -> Int? { within_overdraft(balance, event, 1000) }
 fn refuse(_balance: Int?, _event: Event) -> Int? { fail Rejected { reason: "not approved" } }
 fn leave_as_is(balance: Int?, _event: Event) -> Int? { balance }
 fn never_folds(_balance: Int?, _event: Event) -> Int? { panic("the push called its fold") }
 
-fn strict_after(edit feed: Feed<Event>, events: [Numbered<Event>]) -> Balances {
-  var balances = Balances.new(account_of, strict, "strict")
-  _ = balances.apply(release(edit feed, events))
-  balances
-}
-
-fn restored(save: [u8]) -> Balances {
-  Balances.restore(save, [Offer { label: "strict", key_of: account_of, fold: strict }]).model
-}
-
-fn overdrawn(key: Str, number: Int, version: Int = 1) -> Parked<Text> {
-  Parked { version, key, number, reason: "overdrawn" }
+fn overdrawn(key: Str, number: Int, amount: Int, version: Int = 1) -> Parked<Text> {
+  Parked { version, key, number, reason: "overdrawn by {amount}" }
 }
 
 fn went_through(parked: [Parked<Text>], took_over: Bool = false) -> Pushed<Text> {
@@ -54,15 +33,16 @@ test "a push lets one write through, and the version keeps its fold and its labe
   var feed = hasty_feed(), balances = strict_after(edit feed, log)
   expect balances.push(1, 2, lenient) == went_through([])
   expect balances.get("bo") == -200 and balances.is_visible(2)
-  expect balances.get("cy") is none and balances.live.parked() == [overdrawn("cy", 3)]
+  expect balances.get("cy") is none and balances.live.parked() == [overdrawn("cy", 3, 900)]
   expect balances.live.label == "strict"
-  expect balances.apply(release(edit feed, [pay(5, "ann", -700)])).parked == [overdrawn("ann", 5)]
+  expect balances.apply(release(edit feed, [pay(5, "ann", -700)])).parked
+    == [overdrawn("ann", 5, 100)]
   expect balances.get("ann") == 600
 }
 
 test "the key's later events are tried with the version's own fold" {
   var feed = hasty_feed(), balances = strict_after(edit feed, log + more_for_bo)
-  expect balances.push(1, 2, lenient) == went_through([overdrawn("bo", 6)])
+  expect balances.push(1, 2, lenient) == went_through([overdrawn("bo", 6, 300)])
   expect balances.get("bo") == 100 and balances.is_visible(2) and balances.is_visible(5)
   expect balances.visibility(6) == :parked and balances.visibility(7) == :parked
 
@@ -73,9 +53,9 @@ test "the key's later events are tried with the version's own fold" {
 
 test "a write that the push's fold rejects stays parked, with that fold's reason" {
   var feed = hasty_feed(), balances = strict_after(edit feed, log)
-  not_approved = Parked { ..overdrawn("cy", 3), reason: "not approved" }
+  not_approved = Parked { ..overdrawn("cy", 3, 900), reason: "not approved" }
   expect balances.push(1, 3, refuse) == held_back([not_approved])
-  expect balances.live.parked() == [overdrawn("bo", 2), not_approved]
+  expect balances.live.parked() == [overdrawn("bo", 2, 200), not_approved]
   expect balances.get("cy") is none and balances.visibility(3) == :parked
 
   expect balances.push(1, 3, leave_as_is) == went_through([])
@@ -85,7 +65,7 @@ test "a write that the push's fold rejects stays parked, with that fold's reason
 test "a write can't be pushed past an earlier one of its key" {
   var feed = hasty_feed(), balances = strict_after(edit feed, log + more_for_bo)
   before = balances.save()
-  expect balances.push(1, each(5, 6, 7), never_folds) == held_back([overdrawn("bo", 2)])
+  expect balances.push(1, each(5, 6, 7), never_folds) == held_back([overdrawn("bo", 2, 200)])
   expect balances.save() == before
 }
 
@@ -114,11 +94,12 @@ test "a later rebuild parks the write again, and takes over once it's pushed the
   _ = balances.push(1, 2, lenient)
   balances.rebuild(account_of, strict)
   expect balances.apply(feed.replay(0, log)).parked
-    == [overdrawn("bo", 2, 2), overdrawn("cy", 3, 2)]
+    == [overdrawn("bo", 2, 200, version: 2), overdrawn("cy", 3, 900, version: 2)]
   expect balances.blocker == 2
 
   expect balances.push(2, 2, lenient) == went_through([], took_over: true)
-  expect balances.get("bo") == -200 and balances.live.parked() == [overdrawn("cy", 3, 2)]
+  expect balances.get("bo") == -200
+    and balances.live.parked() == [overdrawn("cy", 3, 900, version: 2)]
   expect balances.push(1, 3, lenient) fails NoSuchVersion { version: 1 }
 }
 

@@ -1,15 +1,10 @@
 // An older release restores a newer one's save, whose rebuild holds values that it doesn't know.
 import bytes { Bytes }
 import readmodel { Damaged, Feed, Model, NotOffered, Numbered, Offer, Parked, Rejected }
-import ./bank { Event, account_of, add_up_within, hasty_feed, pay, release }
+import ./bank { Event, account_of, hasty_feed, release, strict, two_overdraw }
 import ./damage { damaged_copies }
 
-const log: List<Numbered<Event>> = [
-  pay(1, "ann", 500),
-  pay(2, "bo", -200),
-  pay(3, "cy", -900),
-  pay(4, "ann", 100),
-]
+const log = two_overdraw
 
 type OldRow = balance(Int)
 type NewRow = balance(Int) | counted(Tally)
@@ -23,12 +18,12 @@ type Newer = Model<Event, Text, NewRow>
 
 fn old_strict(row: OldRow?, event: Event) -> OldRow? {
   before: Int? = if row is some(:balance(cents)) { cents } else { none }
-  OldRow.balance(try add_up_within(before, event, 0))
+  OldRow.balance(try strict(before, event))
 }
 
 fn new_strict(row: NewRow?, event: Event) -> NewRow? {
   before: Int? = if row is some(:balance(cents)) { cents } else { none }
-  NewRow.balance(try add_up_within(before, event, 0))
+  NewRow.balance(try strict(before, event))
 }
 
 fn count(row: NewRow?, _event: Event) -> NewRow? {

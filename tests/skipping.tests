@@ -1,12 +1,8 @@
 // Asking a version for the gaps that it has skipped.
-import readmodel { Feed, Gap, Numbered, Offer }
-import ./bank { Balances, Event, account_of, add_up, hasty_feed, pay, release }
+import readmodel { Feed, Gap, Numbered }
+import ./bank { Balances, Event, account_of, add_up, hasty_feed, pay, release, restored }
 
 fn new_balances() -> Balances { Balances.new(account_of, add_up, "sums") }
-
-fn restored(save: [u8]) -> Balances {
-  Balances.restore(save, [Offer { label: "sums", key_of: account_of, fold: add_up }]).model
-}
 
 fn gap(first: Int, last: Int) -> Gap { Gap { first, last } }
 
