@@ -142,6 +142,20 @@ test "a restored feed's full wait begins at the first time that it's given" {
   expect too_late.late == [2] and too_late.gaps == [] and too_late.batch.events == []
 }
 
+test "a feed that's restored more often than its patience never gives up on a gap" {
+  var feed = Feed<Text>.new(5s)
+  _ = feed.receive(events([2]), at(0s))
+  for restart in 0..10 {
+    feed = Feed<Text>.restore(feed.save(), 5s)
+    expect feed.receive([], at(4s * restart)).gaps == []
+    expect feed.receive([], at(4s * restart + 4s)).gaps == []
+  }
+
+  expect feed.gaps_given_up() == []
+  received = feed.receive([], at(4s * 9 + 5s))
+  expect received.gaps == [Gap { first: 1, last: 1 }] and received.batch.events == events([2])
+}
+
 test "a gap that opens after a restore has a wait of its own" {
   var feed = Feed<Text>.restore(save_with_open_gap(), 5s)
   _ = feed.receive(events([5]), at(10s))

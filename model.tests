@@ -67,3 +67,13 @@ test "versions that no model could have had together are refused" {
   expect restore(sound(1), Saved { ..next, position: 6 }, 2) fails Damaged {}
   expect restore(Saved { ..sound(2), first_dropped: 5 }, none, 2) fails Damaged {}
 }
+
+test "the versions are checked together before the live one's label is, and one by one after" {
+  unknown = Saved { ..sound(2), label: "unknown" }
+  expect restore(unknown, none, 1) fails Damaged {}
+  expect restore(Saved { ..unknown, first_dropped: 5 }, none, 2) fails Damaged {}
+  expect restore(Saved { ..unknown, backlogs: backlogs([[6]]) }, none, 2) fails NotOffered {
+    version: 2,
+    label: "unknown",
+  }
+}

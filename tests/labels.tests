@@ -1,5 +1,8 @@
 // The labels that stand for a version's key function and fold.
-import ./bank { Balances, account_of, add_up, hasty_feed, lenient, pay, strict_after }
+import readmodel { NoLabel }
+import ./bank {
+  Balances, account_of, add_up, hasty_feed, lenient, pay, restored, strict, strict_after,
+}
 
 test "a version keeps its label through a retry and a takeover" {
   log = [pay(1, "ann", 500), pay(2, "bo", -200)]
@@ -18,4 +21,18 @@ test "a rebuild has only the label that it's given, which may be the live versio
   balances.rebuild(account_of, add_up, label: "sums")
   expect balances.next?.label == "sums" and balances.live.label == "sums"
   expect Balances.new(account_of, add_up).live.label == ""
+}
+
+test "a version with no label stops the saves until one with a label has replaced it" {
+  log = [pay(1, "ann", 500)]
+  var feed = hasty_feed(), balances = strict_after(edit feed, log)
+  balances.rebuild(account_of, strict)
+  expect balances.apply(feed.replay(0, log)).took_over
+  expect balances.save() fails NoLabel { version: 2 }
+  balances.rebuild(account_of, strict, "strict")
+  expect balances.save() fails NoLabel { version: 2 }
+
+  expect balances.apply(feed.replay(0, log)).took_over
+  balances = restored(balances.save())
+  expect balances.live.version == 3 and balances.get("ann") == 500
 }

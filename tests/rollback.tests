@@ -104,3 +104,13 @@ test "a rebuild that's left out needn't read as the caller's keys or events" {
     Offer { ..offer, label: "all" },
   ]) fails Damaged {}
 }
+
+test "an older release refuses a feed's save only while an event that it doesn't know is waiting" {
+  var feed = Feed<NewSignal>.new(5s)
+  _ = feed.receive([Numbered { number: 2, event: :alarm }], Clock.monotonic())
+  expect Feed<OldSignal>.restore(feed.save(), 5s) fails Damaged {}
+
+  received = feed.receive([Numbered { number: 1, event: :ping }], Clock.monotonic())
+  expect received.batch.events.size == 2
+  expect Feed<OldSignal>.restore(feed.save(), 5s).position == 2
+}

@@ -1,6 +1,8 @@
 // Asking a version for the gaps that it has skipped.
 import readmodel { Feed, Gap, Numbered }
-import ./bank { Balances, Event, account_of, add_up, hasty_feed, pay, release, restored }
+import ./bank {
+  Balances, Event, account_of, add_up, hasty_feed, pay, release, restored, strict_after,
+}
 
 fn new_balances() -> Balances { Balances.new(account_of, add_up, "sums") }
 
@@ -36,4 +38,13 @@ test "each version lists its own gaps in order, and so does a restored one" {
   if each(false, true) { balances = restored(balances.save()) }
   expect balances.live.skipped_gaps() == [gap(2, 4), gap(6, 6)]
   expect balances.next is some(next) and next.skipped_gaps() == [gap(2, 2), gap(4, 4)]
+}
+
+test "the longest gap takes a few bytes of a save, and comes back as one gap" {
+  largest = Int.max_value()
+  var feed = hasty_feed()
+  save = strict_after(edit feed, payments([1, largest])).save()
+  expect save.size < 200
+  balances = restored(save)
+  expect balances.get("ann") == 2 and balances.live.skipped_gaps() == [gap(2, largest - 1)]
 }

@@ -16,6 +16,7 @@ fn hook(lists: Size) -> Hook {
 fn one_key<Event>(_event: Event) -> Int? { 1 }
 fn wrap(_row: Hook?, event: Hook) -> Hook? { Hook { body: :list([event.body]) } }
 fn ignore(_row: Hook?, _event: Hook) -> Hook? { none }
+fn leave_as_is(row: Hook?, _event: Hook) -> Hook? { row }
 fn refuse(_row: Hook?, _event: Hook) -> Hook? { fail Rejected { reason: "not yet" } }
 
 fn restored(save: [u8]) -> Hooks {
@@ -71,6 +72,14 @@ test "a rebuild's row that's too deep fails the save" {
 test "a parked event that's too deep fails the save" {
   expect with_parked(101).save() fails TooDeep {}
   expect restored(with_parked(100).save()).visibility(1) == :parked
+}
+
+test "a model saves again once the parked event that was too deep has been pushed" {
+  var hooks = with_parked(101)
+  expect hooks.save() fails TooDeep {}
+  expect hooks.push(1, 1, leave_as_is).went_through
+  hooks = restored(hooks.save())
+  expect hooks.is_visible(1) and hooks.live.rows().is_empty()
 }
 
 test "a waiting event that's too deep fails the feed's save" {
