@@ -1,15 +1,7 @@
 #!/bin/sh
 # Adds the package to a new project, as a user would, and releases two programs that have their own
 # types. The first never saves, and its events can't be saved. The second is run twice, and restarts.
-set -eu
-
-package=$PWD
-scratch=$(mktemp -d)
-trap 'rm -rf "$scratch"' EXIT
-cd "$scratch"
-stet new shop tool empty
-cd shop
-stet add "$package" acme/readmodel
+. test/releases/new_project.sh
 
 # A release proves each claim that it depends on again, for the program's own types, and that search
 # can fail. So whatever those types are, it has to depend on none, even for a guard.

@@ -1,22 +1,16 @@
 // Rebuilds a model without half of its log, and checks that ten times the log takes no more memory.
-import readmodel { Feed, Model, Numbered, Position }
+import readmodel { Feed, Numbered, Position }
 import unix { Process }
+import ./bank { Balances, Payment, account_of, add_up }
 
 const page_size = 1000
 
 // The longer log has 900,000 more events with no key, and just their numbers would take 7 MB.
 const most_bytes_of_growth = 4_000_000
 
-data Payment { account: Text, cents: Int }
-type Balances = Model<Payment, Text, Int>
-
-fn account_of(payment: Payment) -> Text? { payment.account }
-
 fn all_but_bo(payment: Payment) -> Text? {
   if payment.account == "bo" { none } else { payment.account }
 }
-
-fn add_up(balance: Int?, payment: Payment) -> Int? { (balance else 0) + payment.cents }
 
 // Each page is made when it's read, so that the log itself takes no memory.
 fn page_after(position: Position) -> List<Numbered<Payment>> {
@@ -30,7 +24,7 @@ fn page_after(position: Position) -> List<Numbered<Payment>> {
 }
 
 fn rebuild_without_bo(feed: Feed<Payment>, edit balances: Balances) {
-  balances.rebuild(all_but_bo, add_up)
+  balances.rebuild(all_but_bo, add_up(_, _, 0))
   while balances.replay_position() < feed.position {
     after = balances.replay_position()
     _ = balances.apply(feed.replay(after, page_after(after)))
@@ -39,7 +33,7 @@ fn rebuild_without_bo(feed: Feed<Payment>, edit balances: Balances) {
 
 // Returns the process's peak memory so far, in bytes.
 fn peak_after(log_size: Int) -> Int {
-  var feed = Feed<Payment>.new(5s), balances = Balances.new(account_of, add_up)
+  var feed = Feed<Payment>.new(5s), balances = Balances.new(account_of, add_up(_, _, 0))
   while feed.position < log_size {
     _ = balances.apply(feed.receive(page_after(feed.position), Clock.monotonic()).batch)
   }

@@ -1,18 +1,8 @@
 // Pushes each of many parked writes through in turn, and prints how long that took.
 import random
-import readmodel { Feed, Model, Number, Numbered, Rejected, Version }
+import readmodel { Feed, Number, Numbered, Version }
 import sorted { SortedSet }
-
-data Payment { account: Text, cents: Int }
-type Balances = Model<Payment, Text, Int>
-
-fn account_of(payment: Payment) -> Text? { payment.account }
-
-fn add_up(balance: Int?, payment: Payment, lowest: Int) -> Int? {
-  total = (balance else 0) + payment.cents
-  if total < lowest { fail Rejected { reason: "overdrawn" } }
-  total
-}
+import ./bank { Balances, Payment, account_of, add_up }
 
 // Each write takes 1 from an account, and the accounts take turns.
 fn withdrawals(writes: Int, accounts: Int) -> List<Numbered<Payment>> {
@@ -23,7 +13,7 @@ fn withdrawals(writes: Int, accounts: Int) -> List<Numbered<Payment>> {
 
 fn push_all(writes: Int, accounts: Int, overdraft: Int, time_limit: Duration) {
   log = withdrawals(writes, accounts)
-  var feed = Feed<Payment>.new(5s), balances = Model.new(account_of, add_up(_, _, 0))
+  var feed = Feed<Payment>.new(5s), balances = Balances.new(account_of, add_up(_, _, 0))
   parked = balances.apply(feed.receive(log, Clock.monotonic()).batch).parked
   if parked.size != accounts { panic("every account should be parked") }
 

@@ -1,5 +1,6 @@
 // Saves and restores after two million events, and with a million that are waiting or parked.
-import readmodel { Feed, Model, Number, Numbered, Offer, Rejected }
+import readmodel { Feed, Number, Numbered, Offer }
+import ./bank { Balances, Payment, account_of, add_up }
 
 const log_size = 2_000_000
 const page_size = 1000
@@ -8,16 +9,7 @@ const patience = 5s
 // A restart takes about two seconds at most, and one with a quadratic step takes minutes.
 const time_limit = 15s
 
-data Payment { account: Text, cents: Int }
-type Balances = Model<Payment, Text, Int>
 type Service { feed: Feed<Payment>, balances: Balances }
-
-fn account_of(payment: Payment) -> Text? { payment.account }
-
-fn add_up(balance: Int?, payment: Payment) -> Int? {
-  if payment.cents < 0 { fail Rejected { reason: "it's negative" } }
-  (balance else 0) + payment.cents
-}
 
 fn pay(number: Number, accounts: Int, cents: Int) -> Numbered<Payment> {
   Numbered { number, event: Payment { account: "account {number % accounts}", cents } }
@@ -29,7 +21,8 @@ fn log_of(size: Int, accounts: Int, cents: Int) -> List<Numbered<Payment>> {
 
 // The clock is a made-up one, so no time goes to waiting on the gaps.
 fn Service.fed(log: [Numbered<Payment>], time_per_page: Duration) -> Service {
-  var feed = Feed<Payment>.new(patience), balances = Balances.new(account_of, add_up, "sums")
+  var feed = Feed<Payment>.new(patience)
+  var balances = Balances.new(account_of, add_up(_, _, 0), "sums")
   var now = Clock.monotonic()
   for page in log.chunks(page_size) {
     _ = balances.apply(feed.receive(page, now).batch)
@@ -45,7 +38,7 @@ fn Service.restart(self, title: Str) -> (Service, Duration, Int) {
   start = Clock.monotonic()
   (of_feed, of_model) = (@feed.save(), @balances.save())
   feed = Feed<Payment>.restore(of_feed, patience)
-  offer = Offer<Payment, Text, Int> { label: "sums", key_of: account_of, fold: add_up }
+  offer = Offer<Payment, Text, Int> { label: "sums", key_of: account_of, fold: add_up(_, _, 0) }
   balances = Balances.restore(of_model, [offer]).model
   (elapsed, size) = (Clock.monotonic() - start, of_feed.size + of_model.size)
   Console.print("{title}: {size} bytes, in {elapsed.ms()} ms")

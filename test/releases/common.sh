@@ -1,14 +1,5 @@
-# What the scripts that release one program after another share. Each starts a project that adds the
-# package, as a user's would.
-set -eu
-
-package=$PWD
-scratch=$(mktemp -d)
-trap 'rm -rf "$scratch"' EXIT
-cd "$scratch"
-stet new shop tool empty
-cd shop
-stet add "$package" acme/readmodel
+# What the scripts that release one program after another share: a new project, and a bank in it.
+. test/releases/new_project.sh
 
 cat > src/bank.stet <<'STET'
 import acme/readmodel { Feed, Fold, KeyOf, Model, Numbered, Offer, Rejected }
