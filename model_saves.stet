@@ -1,5 +1,14 @@
-// Saving a model, and restoring it. Callers' saved/ folders name PackedModel by its module, so this
-// has to stay a part of model, or each caller would have to confirm the move.
+// Saving a model, and restoring it.
+//
+// A save is sound if it passes these checks, and one that doesn't is refused as Damaged:
+// 1. It has a model's mark, and its checksum matches (`unseal`).
+// 2. Its versions could have been one model's (`PackedModel.is_sound`).
+// 3. Each version reads as the caller's types (`PackedView.unpack`).
+// 4. Each version's gaps, parked events and dropped event agree (`View.from_saved`).
+// A rebuild that's left out is spared the last two. NotOffered comes between 3 and 4.
+//
+// Callers' saved/ folders name PackedModel by its module, so this has to stay a part of model, or
+// each caller would have to confirm the move.
 part of model
 
 // What a save holds. The blocker follows from the two versions.
@@ -112,12 +121,10 @@ fn Model.from_packed<Event: Bytes<Anywhere> + Owned + Copy, K: Bytes<Anywhere> +
   // A rebuild that's left out is never read as the caller's types.
   claim before PackedView.unpack(view) { view == packed.live or is_offered(view.label, offers) }
 
-  newest_version = packed.newest_version
+  if not packed.is_sound() { fail Damaged {} }
+
   var next: SavedView<Event, K, Row>? = none, left_out: NotOffered? = none
   if packed.next is some(was) {
-    if was.position > packed.live.position { fail Damaged {} }
-    if not (packed.live.version < was.version == newest_version) { fail Damaged {} }
-
     // A rebuild that's left out isn't unpacked, since it may hold a newer release's types.
     if offers.any(offer => offer.label == was.label) {
       next = was.unpack<Event, K, Row>()
@@ -127,17 +134,25 @@ fn Model.from_packed<Event: Bytes<Anywhere> + Owned + Copy, K: Bytes<Anywhere> +
   }
 
   live = packed.live.unpack<Event, K, Row>()
-  Restored { model: Model.from_saved(SavedModel { live, next, newest_version }, offers), left_out }
+  saved = SavedModel { live, next, newest_version: packed.newest_version }
+  Restored { model: Model.from_saved(saved, offers), left_out }
+}
+
+// Whether some model could have had these versions together.
+fn PackedModel.is_sound(self) -> Bool {
+  // A version only becomes live with a dropped event if it was allowed to.
+  if @live.first_dropped is not none and not @live.may_drop { return false }
+
+  // A rebuild is the newest version, and is never ahead of the live one.
+  next = @next else return @live.version <= @newest_version
+  @live.version < next.version == @newest_version and next.position <= @live.position
 }
 
 fn Model.from_saved(
   saved: SavedModel<Event, K, Row>,
   offers: [Offer<Event, K, Row>],
 ) -> Model<Event, K, Row> fails Damaged | NotOffered {
-  require if saved.next is some(was) {
-    was.position <= saved.live.position and saved.live.version < was.version == saved.newest_version
-  }
-
+  proved require saved.keeps_rules()
   claim if succeeds { result.has_functions_from(offers) and result.matches(saved) }
 
   // A rebuild that has caught up has a blocker, unless nothing is in its way.
@@ -146,9 +161,6 @@ fn Model.from_saved(
   }
 
   newest_version = saved.newest_version
-  if saved.live.version > newest_version { fail Damaged {} }
-  if saved.live.first_dropped is not none and not saved.live.may_drop { fail Damaged {} }
-
   live = restore_view(saved.live, offers)
   rebuild = saved.next else return Model { live, newest_version }
   next = restore_view(rebuild, offers)
@@ -165,6 +177,17 @@ fn restore_view<Event: Owned + Copy, K: Key + Owned + Copy, Row: Owned + Copy>(
   at = offers.find_where(offer => offer.label == saved.label)
     else fail NotOffered { version: saved.version, label: saved.label }
   View.from_saved(saved, offers[at].key_of, offers[at].fold)
+}
+
+// Whether these versions keep a Model's claims, which is what `PackedModel.is_sound` is there for.
+spec fn SavedModel.keeps_rules(self) -> Bool {
+  @live.version <= @newest_version
+    and (@live.first_dropped is none or @live.may_drop)
+    and if @next is some(next) {
+      next.position <= @live.position and @live.version < next.version == @newest_version
+    } else {
+      true
+    }
 }
 
 // Whether this model has just what was saved.

@@ -70,6 +70,9 @@ internal fn PackedView.unpack<Event: Bytes<Anywhere> + Owned + Copy, K: Bytes<An
   self,
 ) -> SavedView<Event, K, Row> fails Damaged {
   claim if succeeds { result.version == @version and result.position == @position }
+  claim if succeeds {
+    result.first_dropped == @first_dropped and result.may_drop == @may_drop
+  }
 
   var backlogs = Map<K, Backlog<Event>>()
   for key, PackedBacklog { reason, events } in unpack_parked_keys<Map<K, PackedBacklog>>(
@@ -90,7 +93,9 @@ internal fn PackedView.unpack<Event: Bytes<Anywhere> + Owned + Copy, K: Bytes<An
   }
 }
 
-// Fails if no view could have saved this.
+// Fails if no view could have saved this. Its gaps have to be in order, apart and behind its
+// position. Each backlog has to have events, in order, that no other has. And an event that's
+// parked or dropped has to be one that the view has reached, and didn't skip.
 internal fn View.from_saved(
   saved: SavedView<Event, K, Row>,
   take key_of: KeyOf<Event, K>,
