@@ -259,17 +259,15 @@ pub fn Model.push(
 
   edit view = if edit @next is some(next) and version == next.version { next } else { @live }
   if version != view.version { fail NoSuchVersion { version } }
-  if view.visibility(number) != :parked {
-    return Pushed { went_through: false, report: Report { parked: [], took_over: false } }
-  }
+  outcome = view.push(number, fold)
+    else return Pushed { went_through: false, report: Report { parked: [], took_over: false } }
 
-  (applied, left) = view.push(number, fold)
-  parked: List<Parked<K>> = if left is some(key) { [key] } else { [] }
-  went_through = view.visibility(number) == :visible
+  parked: List<Parked<K>> = if outcome.left_parked is some(key) { [key] } else { [] }
+  went_through = outcome.went_through()
   if @next is some(next) and next.position == @live.position {
     if edit @setbacks is some(setbacks) {
-      proof setbacks.after_push(applied, old @next else next, old @live, next, @live)
-      setbacks.look_at(applied, next, @live)
+      proof setbacks.after_push(outcome.applied, old @next else next, old @live, next, @live)
+      setbacks.look_at(outcome.applied, next, @live)
     } else {
       @setbacks = Setbacks.find(next, @live)
     }

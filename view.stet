@@ -35,6 +35,16 @@ pub data Parked<K> { version: Version, key: K, number: Number, reason: Text }
 // A parked key's events, in order, starting with the one that failed.
 internal data Backlog<Event: Owned> { reason: Text, events: Deque<Numbered<Event>> }
 
+// What came of pushing a parked write in one version.
+internal data PushOutcome<K> {
+  // The numbers that were applied, in order: the write's own, and then those that could follow it.
+  applied: List<Number>,
+  // The write's key, if that's left parked.
+  left_parked: Parked<K>?,
+}
+
+internal fn PushOutcome.went_through(self) -> Bool { not @applied.is_empty() }
+
 // A record, for proofs, of an event, the key that it was given, and whether it was dropped. A save
 // doesn't keep the events that are visible, so after a restore those have neither event nor key.
 data Taken<Event: Owned, K> { event: Event?, key: K?, is_dropped: Bool }
@@ -81,7 +91,7 @@ pub type View<Event: Owned + Copy, K: Key + Owned + Copy, Row: Owned + Copy> {
   claim every method { identical(@folded.start, old @folded.start) }
   // Each event is applied by the fold that the view has at the time, unless it's pushed. The two
   // methods that can push one have claims of their own.
-  claim every method except [push, retry_oldest] {
+  claim every method except [push, unpark_oldest] {
     every past in @folded.history[(old @folded.history).size..] {
       identical(past.fold, @folded.fold)
     }
@@ -306,21 +316,30 @@ internal fn View.retry(edit self, take fold: Fold<Event, Row>) -> List<Parked<K>
       keys[at..].has(other) or @folded.rejection(other, backlog.events[0].event) == backlog.reason
     }
 
-    _ = @retry_key(key)
+    @retry_key(key)
   }
 
   @parked()
 }
 
+fn View.retry_key(edit self, key: K) {
+  claim if @backlogs.get(key) is some(backlog) {
+    @folded.rejection(key, backlog.events[0].event) == backlog.reason
+  }
+
+  claim @changes_only(key, old self) and @position == old @position
+
+  while @unpark_oldest(key, one_off: none) is not none { decreases @held.size }
+}
+
 // Tries a parked write with this fold, and then the rest of its key's events with the view's own.
-// Returns the numbers that it applied, and the key if it's left parked.
-internal fn View.push(
-  edit self,
-  number: Number,
-  take fold: Fold<Event, Row>,
-) -> (List<Number>, Parked<K>?) {
+// Returns none if the write isn't parked.
+internal fn View.push(edit self, number: Number, take fold: Fold<Event, Row>) -> PushOutcome<K>? {
   claim @is_pushed(old self, number, old fold)
-  claim @unparks_only(result.0, old self)
+  claim (result is not none) == (old @held).has(number)
+  claim if result is some(outcome) {
+    @unparks_only(outcome.applied, old self) and outcome.went_through() == @shows(number)
+  }
 
   claim if (old @held).get(number) is some(key) and (old @backlogs).get(key) is some(was) {
     if was.events[0].number != number {
@@ -337,29 +356,27 @@ internal fn View.push(
     }
   }
 
-  key = copy @held.get(number) else return ([], none)
+  key = copy @held.get(number) else return none
 
   // A write can't pass an earlier one of its key.
   is_oldest = @backlogs.get(key)?.events[0].number == number
-  var applied = List<Number>()
-  if is_oldest and @retry_oldest(key, fold) is not none {
-    applied = @retry_key(key)
-    applied.push(number)
-  }
-
-  (applied, @backlogs.get(key)?.to_parked(@version, key))
+  went_through = is_oldest and @unpark_oldest(key, one_off: fold) is not none
+  applied: List<Number> = if went_through { @follow_push(key, number) } else { [] }
+  PushOutcome { applied, left_parked: @backlogs.get(key)?.to_parked(@version, key) }
 }
 
-// Returns the numbers that it applied.
-fn View.retry_key(edit self, key: K) -> List<Number> {
+// Tries the events that were parked behind a write which has just been pushed through. Returns that
+// write's number, and then those that it applied.
+fn View.follow_push(edit self, key: K, pushed: Number) -> List<Number> {
   claim if @backlogs.get(key) is some(backlog) {
     @folded.rejection(key, backlog.events[0].event) == backlog.reason
   }
 
   claim @changes_only(key, old self) and @unparks_only(result, old self)
+  claim result.first() == pushed
 
-  var applied = List<Number>()
-  while @retry_oldest(key, none) is some(number) {
+  var applied: List<Number> = [pushed]
+  while @unpark_oldest(key, one_off: none) is some(number) {
     decreases @held.size
 
     applied.push(number)
@@ -368,9 +385,10 @@ fn View.retry_key(edit self, key: K) -> List<Number> {
   applied
 }
 
-// Tries the event that a key is parked on, with `one_off` or else the view's own fold. Returns
-// its number, or none if it fails or the key isn't parked.
-fn View.retry_oldest(edit self, key: K, one_off: read Fold<Event, Row>?) -> Number? {
+// The step that retries and pushes are both made of. It tries the event that a key is parked on,
+// with a push's `one_off` fold or else the view's own. Returns the event's number, or none if it
+// fails or the key isn't parked.
+fn View.unpark_oldest(edit self, key: K, one_off: read Fold<Event, Row>?) -> Number? {
   claim if result is some(number) {
     number == (old @backlogs).get(key)?.events[0].number
       and @held.size < old @held.size
