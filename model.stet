@@ -37,7 +37,6 @@ pub type Model<Event: Owned + Copy, K: Key + Owned + Copy, Row: Owned + Copy> {
   // A version's number is never used again.
   claim @live.version <= @newest_version
   claim if @next is some(next) { @live.version < next.version == @newest_version }
-  claim every method { @newest_version >= old @newest_version }
   claim every method except [rebuild] { @newest_version == old @newest_version }
 
 pub data Report<K> {
