@@ -22,8 +22,9 @@ pub type Model<Event: Owned + Copy, K: Key + Owned + Copy, Row: Owned + Copy> {
   newest_version: Version = 1,
 }
   // A write that's visible stays visible, and one that's parked is never lost. That covers a
-  // takeover, after which `live` is the rebuild.
-  claim every method { @live.has_all_of(old @live) }
+  // takeover, after which `live` is the rebuild. `view_of` only lends a version to the methods that
+  // call it, and those are covered.
+  claim every method except [view_of] { @live.has_all_of(old @live) }
   // Readers never get a version that dropped an event, unless the caller allowed it to.
   claim @live.drops_only_if_allowed()
   claim if @next is some(next) { next.position <= @live.position }
@@ -37,7 +38,7 @@ pub type Model<Event: Owned + Copy, K: Key + Owned + Copy, Row: Owned + Copy> {
   // A version's number is never used again.
   claim @live.version <= @newest_version
   claim if @next is some(next) { @live.version < next.version == @newest_version }
-  claim every method except [rebuild] { @newest_version == old @newest_version }
+  claim every method except [rebuild, view_of] { @newest_version == old @newest_version }
 
 pub data Report<K> {
   // The keys that this call parked, or retried and had to leave parked.
@@ -188,14 +189,7 @@ pub fn Model.retry(edit self, version: Version, take fold: Fold<Event, Row>) -> 
     }
   }
 
-  var parked = List<Parked<K>>()
-  if version == @live.version {
-    parked = @live.retry(fold)
-  } else if edit @next is some(next) and version == next.version {
-    parked = next.retry(fold)
-  } else {
-    fail NoSuchVersion { version }
-  }
+  parked = @view_of(version).retry(fold)
 
   // The retry may have applied any of the parked events, so the search starts again.
   @blocker = none
@@ -256,9 +250,7 @@ pub fn Model.push(
     }
   }
 
-  edit view = if edit @next is some(next) and version == next.version { next } else { @live }
-  if version != view.version { fail NoSuchVersion { version } }
-  outcome = view.push(number, fold)
+  outcome = @view_of(version).push(number, fold)
     else return Pushed { went_through: false, report: Report { parked: [], took_over: false } }
 
   parked: List<Parked<K>> = if outcome.left_parked is some(key) { [key] } else { [] }
@@ -319,11 +311,7 @@ pub fn Model.allow_dropping(edit self, version: Version) -> Report<K> fails NoSu
   }
 
   if version == @live.version { return Report { parked: [], took_over: false } }
-  if edit @next is some(next) and version == next.version {
-    next.allow_dropping()
-  } else {
-    fail NoSuchVersion { version }
-  }
+  @view_of(version).allow_dropping()
 
   // The event that was in the way may have been a dropped one.
   @blocker = none
@@ -336,6 +324,13 @@ pub fn Model.cancel_rebuild(edit self) {
   @next = none
   @blocker = none
   @setbacks = none
+}
+
+// Returns the version with this number, which is either live or being rebuilt.
+fn Model.view_of(self, version: Version) -> edit View<Event, K, Row> fails NoSuchVersion {
+  if edit @next is some(next) and version == next.version { return next }
+  if version != @live.version { fail NoSuchVersion { version } }
+  @live
 }
 
 fn Model.take_over_if_ready(edit self) -> Bool {
