@@ -6,19 +6,19 @@ import bytes { Anywhere, Bytes }
 import ./batch { Batch, Number, Position }
 import ./envelope { Damaged, seal, unseal }
 import ./rows { Fold }
-import ./view { KeyOf, PackedView, Parked, SavedView, Setbacks, Version, View, Visibility }
+import ./view { KeyOf, PackedView, Parked, SavedView, BlockerIndex, Version, View, Visibility }
 
 pub type Model<Event: Owned + Copy, K: Key + Owned + Copy, Row: Owned + Copy> {
   // The version that readers see.
   pub readonly live: View<Event, K, Row>,
   // The version that's being rebuilt.
   pub readonly next: View<Event, K, Row>? = none,
-  // If the rebuild has caught up but can't take over, the first event that's in its way. The
+  // If the rebuild has caught up but can't take over, the first event that blocks it. The
   // rebuild's `visibility` of it says why: it's parked, it was skipped, or if it's visible, it was
   // dropped.
   pub readonly blocker: Number? = none,
-  // All that's in a blocked rebuild's way. Only pushes need it, so it's kept from the first one on.
-  setbacks: Setbacks? = none,
+  // All of a rebuild's blockers. Only pushes need it, so it's kept from the first one on.
+  blocker_index: BlockerIndex? = none,
   newest_version: Version = 1,
 }
   // A write that's visible stays visible, and one that's parked is never lost. That covers a
@@ -32,8 +32,8 @@ pub type Model<Event: Owned + Copy, K: Key + Owned + Copy, Row: Owned + Copy> {
   claim if @blocker is some(number) {
     @next is some(next) and next.position == @live.position and next.first_lacks(@live, number)
   }
-  claim if @setbacks is some(setbacks) {
-    @next is some(next) and next.position == @live.position and setbacks.is_up_to_date(next, @live)
+  claim if @blocker_index is some(index) {
+    @next is some(next) and next.position == @live.position and index.is_up_to_date(next, @live)
   }
   // A version's number is never used again.
   claim @live.version <= @newest_version
@@ -153,10 +153,10 @@ pub fn Model.apply(edit self, batch: Batch<Event>) -> Report<K> fails Behind {
   var parked = @live.advance(batch, none)
   if edit @next is some(next) and next.can_take(batch) {
     parked.append(next.advance(batch, @live))
-    if edit @setbacks is some(setbacks) {
+    if edit @blocker_index is some(index) {
       numbers = batch.events.map(each => each.number).filter(number => number > after)
-      proof setbacks.after_batch(batch, numbers, old @next else next, old @live, next, @live)
-      setbacks.look_at(numbers, next, @live)
+      proof index.after_batch(batch, numbers, old @next else next, old @live, next, @live)
+      index.add_parked(numbers, next, @live)
     }
   }
 
@@ -193,7 +193,7 @@ pub fn Model.retry(edit self, version: Version, take fold: Fold<Event, Row>) -> 
 
   // The retry may have applied any of the parked events, so the search starts again.
   @blocker = none
-  @setbacks = none
+  @blocker_index = none
   Report { parked, took_over: @take_over_if_ready() }
 }
 
@@ -256,15 +256,15 @@ pub fn Model.push(
   parked: List<Parked<K>> = if outcome.left_parked is some(key) { [key] } else { [] }
   went_through = outcome.went_through()
   if @next is some(next) and next.position == @live.position {
-    if edit @setbacks is some(setbacks) {
-      proof setbacks.after_push(outcome.applied, old @next else next, old @live, next, @live)
-      setbacks.look_at(outcome.applied, next, @live)
+    if edit @blocker_index is some(index) {
+      proof index.after_push(outcome.applied, old @next else next, old @live, next, @live)
+      index.add_parked(outcome.applied, next, @live)
     } else {
-      @setbacks = Setbacks.find(next, @live)
+      @blocker_index = BlockerIndex.find(next, @live)
     }
   }
 
-  // The push may have applied the event that was in the way.
+  // The push may have applied the blocker.
   @blocker = none
   Pushed { went_through, report: Report { parked, took_over: @take_over_if_ready() } }
 }
@@ -285,7 +285,7 @@ pub fn Model.rebuild(
   @newest_version = @newest_version.checked_add(1) else panic("no model is rebuilt 2^63 times")
   @next = View.new(@newest_version, label, key_of, fold)
   @blocker = none
-  @setbacks = none
+  @blocker_index = none
   @newest_version
 }
 
@@ -313,7 +313,7 @@ pub fn Model.allow_dropping(edit self, version: Version) -> Report<K> fails NoSu
   if version == @live.version { return Report { parked: [], took_over: false } }
   @view_of(version).allow_dropping()
 
-  // The event that was in the way may have been a dropped one.
+  // The blocker may have been a dropped one.
   @blocker = none
   Report { parked: [], took_over: @take_over_if_ready() }
 }
@@ -323,7 +323,7 @@ pub fn Model.cancel_rebuild(edit self) {
 
   @next = none
   @blocker = none
-  @setbacks = none
+  @blocker_index = none
 }
 
 // Returns the version with this number, which is either live or being rebuilt.
@@ -337,15 +337,15 @@ fn Model.take_over_if_ready(edit self) -> Bool {
   next = @next else return false
   if next.position != @live.position { return false }
 
-  @blocker = if edit @setbacks is some(setbacks) {
-    setbacks.first(next, @live)
+  @blocker = if edit @blocker_index is some(index) {
+    index.first(next, @live)
   } else {
-    next.first_setback(@live)
+    next.first_blocker(@live)
   }
 
   if @blocker is not none { return false }
 
-  @setbacks = none
+  @blocker_index = none
   @live = @next.take() else panic("the rebuild was just seen")
   true
 }

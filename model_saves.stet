@@ -155,7 +155,7 @@ fn Model.from_saved(
   proved require saved.keeps_rules()
   claim if succeeds { result.has_functions_from(offers) and result.matches(saved) }
 
-  // A rebuild that has caught up has a blocker, unless nothing is in its way.
+  // A rebuild that has caught up has a blocker, unless it could take over.
   claim if succeeds and result.next is some(next) and not result.is_settled() {
     next.has_all_of(result.live) and next.drops_only_if_allowed()
   }
@@ -164,7 +164,7 @@ fn Model.from_saved(
   live = restore_view(saved.live, offers)
   rebuild = saved.next else return Model { live, newest_version }
   next = restore_view(rebuild, offers)
-  blocker = if next.position == live.position { next.first_setback(live) } else { none }
+  blocker = if next.position == live.position { next.first_blocker(live) } else { none }
   Model { live, next, blocker, newest_version }
 }
 

@@ -1,8 +1,8 @@
 // One version of a read model: its rows, and a record of which events went into them. This file
 // folds events in, parks the keys whose events fail, and retries or pushes those. Of its parts,
-// view_saves saves and restores a version, setbacks compares a rebuild with the live version, and
+// view_saves saves and restores a version, blockers compares a rebuild with the live version, and
 // view_specs defines the words that the claims use.
-part setbacks, view_saves, view_specs
+part blockers, view_saves, view_specs
 
 import bytes { Anywhere, Bytes }
 import ./batch { Batch, Number, Numbered, Position, has_number, is_ascending }
@@ -62,7 +62,7 @@ pub type View<Event: Owned + Copy, K: Key + Owned + Copy, Row: Owned + Copy> {
   held: Map<Number, K> = Map(),
   skipped: Gaps = Gaps.new(),
   // The first event that this view dropped while it was being rebuilt. No retry can give an event a
-  // key, so a later one is never the first in its way, and needn't be kept.
+  // key, so a later one is never the first blocker, and needn't be kept.
   first_dropped: Number? = none,
   // Whether the caller has let this version take over though it drops events.
   may_drop: Bool = false,

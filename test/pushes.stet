@@ -99,19 +99,19 @@ fn push_first_thousand(title: Str, log: [Numbered<Payment>]) {
 // and parks a write in both versions. The last account's write blocks the rebuild throughout.
 fn push_between_polls(title: Str, accounts: Int, pushes: [(Version, Number)]) {
   var blocked = Blocked.new(withdrawals(10 * accounts, accounts), [accounts])
-  var in_live = Set.of([accounts]), in_rebuild = Set<Int>(), in_the_way = SortedSet.of([accounts])
+  var in_live = Set.of([accounts]), in_rebuild = Set<Int>(), blockers = SortedSet.of([accounts])
 
   // This takes under half a second, and with a search in each push it would take many minutes.
   timed(title, pushes.size, at => {
     (version, number) = pushes[at]
     if version == 1 { in_live.add(number) } else { in_rebuild.add(number) }
     _ = if in_live.has(number) and not in_rebuild.has(number) {
-      in_the_way.add(number)
+      blockers.add(number)
     } else {
-      in_the_way.remove(number)
+      blockers.remove(number)
     }
 
-    blocked.push(version, number, in_the_way.first())
+    blocked.push(version, number, blockers.first())
     event = Payment { account: "new", cents: -1 }
     news = [Numbered { number: blocked.feed.position + 2, event }]
     _ = blocked.balances.apply(blocked.feed.receive(news, Clock.monotonic()).batch)

@@ -1,8 +1,11 @@
-// What would be set back if a rebuild that has caught up replaced the live version. It takes one
-// search of the rebuild to find, and is then kept up to date, so that a push needn't search again.
+// A blocker is an event that keeps a rebuild from taking over, though it has caught up. The rebuild
+// parked it and the live version shows it, or only the rebuild skipped it, or the rebuild dropped
+// it without permission.
 part of view
 
-internal type Setbacks {
+// All of a rebuild's blockers. It takes one search of the rebuild to make, and is then kept up to
+// date, so that a push needn't search again.
+internal type BlockerIndex {
   // The numbers that are parked in the rebuild and visible in the live version. One that's then
   // pushed in the rebuild stays here until it's the lowest.
   parked: Heap<Number>,
@@ -13,21 +16,21 @@ internal type Setbacks {
 
 fn is_lower(a: Number, b: Number) -> Bool { a < b }
 
-internal fn Setbacks.find<Event: Owned + Copy, K: Key + Owned + Copy, Row: Owned + Copy>(
+internal fn BlockerIndex.find<Event: Owned + Copy, K: Key + Owned + Copy, Row: Owned + Copy>(
   next: View<Event, K, Row>,
   live: View<Event, K, Row>,
-) -> Setbacks {
+) -> BlockerIndex {
   claim result.is_up_to_date(next, live)
 
   parked = next.held.keys().filter(number => live.visibility(number) == :visible)
-  Setbacks {
+  BlockerIndex {
     parked: Heap.of(parked, is_lower),
     first_skipped: next.skipped.first_outside(live.skipped),
   }
 }
 
-// Takes note of numbers that the rebuild may have just parked, or the live version just applied.
-internal fn Setbacks.look_at<Event: Owned + Copy, K: Key + Owned + Copy, Row: Owned + Copy>(
+// Adds those of these numbers that are parked in the rebuild and visible in the live version.
+internal fn BlockerIndex.add_parked<Event: Owned + Copy, K: Key + Owned + Copy, Row: Owned + Copy>(
   edit self,
   numbers: [Number],
   next: View<Event, K, Row>,
@@ -48,7 +51,7 @@ internal fn Setbacks.look_at<Event: Owned + Copy, K: Key + Owned + Copy, Row: Ow
 
 // Returns the first event that's visible in the live version and parked in the rebuild, that
 // arrived there and was skipped here, or that was dropped without permission.
-internal fn Setbacks.first<Event: Owned + Copy, K: Key + Owned + Copy, Row: Owned + Copy>(
+internal fn BlockerIndex.first<Event: Owned + Copy, K: Key + Owned + Copy, Row: Owned + Copy>(
   edit self,
   next: View<Event, K, Row>,
   live: View<Event, K, Row>,
@@ -72,8 +75,8 @@ internal fn Setbacks.first<Event: Owned + Copy, K: Key + Owned + Copy, Row: Owne
   lower_of(@parked.peek(), lower_of(@first_skipped, dropped))
 }
 
-// Finds the first setback, and keeps none.
-internal fn View.first_setback(self, live: View<Event, K, Row>) -> Number? {
+// Finds the first blocker, and keeps none.
+internal fn View.first_blocker(self, live: View<Event, K, Row>) -> Number? {
   require @position == live.position
   claim if result is some(number) {
     @first_lacks(live, number)
@@ -81,8 +84,8 @@ internal fn View.first_setback(self, live: View<Event, K, Row>) -> Number? {
     @has_all_of(live) and @drops_only_if_allowed()
   }
 
-  var setbacks = Setbacks.find(self, live)
-  setbacks.first(self, live)
+  var index = BlockerIndex.find(self, live)
+  index.first(self, live)
 }
 
 fn lower_of(a: Number?, b: Number?) -> Number? {
@@ -95,7 +98,7 @@ fn View.parks_visible(self, live: View<Event, K, Row>, number: Number) -> Bool {
   @held.has(number) and live.visibility(number) == :visible
 }
 
-internal spec fn Setbacks.is_up_to_date<Event: Owned + Copy, K: Key + Owned + Copy, Row: Owned + Copy>(
+internal spec fn BlockerIndex.is_up_to_date<Event: Owned + Copy, K: Key + Owned + Copy, Row: Owned + Copy>(
   self,
   next: View<Event, K, Row>,
   live: View<Event, K, Row>,
@@ -108,7 +111,7 @@ internal spec fn Setbacks.is_up_to_date<Event: Owned + Copy, K: Key + Owned + Co
 }
 
 // Whether this is up to date, except perhaps for these numbers.
-internal spec fn Setbacks.misses_only<Event: Owned + Copy, K: Key + Owned + Copy, Row: Owned + Copy>(
+internal spec fn BlockerIndex.misses_only<Event: Owned + Copy, K: Key + Owned + Copy, Row: Owned + Copy>(
   self,
   numbers: [Number],
   next: View<Event, K, Row>,
@@ -121,11 +124,11 @@ internal spec fn Setbacks.misses_only<Event: Owned + Copy, K: Key + Owned + Copy
   }
 }
 
-spec fn Setbacks.lists(self, number: Int) -> Bool {
+spec fn BlockerIndex.lists(self, number: Int) -> Bool {
   any item in @parked.items() { item == number }
 }
 
-spec fn Setbacks.has_first_skipped<Event: Owned + Copy, K: Key + Owned + Copy, Row: Owned + Copy>(
+spec fn BlockerIndex.has_first_skipped<Event: Owned + Copy, K: Key + Owned + Copy, Row: Owned + Copy>(
   self,
   next: View<Event, K, Row>,
   live: View<Event, K, Row>,
@@ -142,8 +145,8 @@ spec fn Setbacks.has_first_skipped<Event: Owned + Copy, K: Key + Owned + Copy, R
     }
 }
 
-// A push only makes a setback of an event that it applied.
-internal proof fn Setbacks.after_push<Event: Owned + Copy, K: Key + Owned + Copy, Row: Owned + Copy>(
+// A push only makes a blocker of an event that it applied.
+internal proof fn BlockerIndex.after_push<Event: Owned + Copy, K: Key + Owned + Copy, Row: Owned + Copy>(
   self,
   applied: [Number],
   was_next: View<Event, K, Row>,
@@ -157,8 +160,8 @@ internal proof fn Setbacks.after_push<Event: Owned + Copy, K: Key + Owned + Copy
   claim @misses_only(applied, next, live)
 }
 
-// A batch that both versions take only makes setbacks of its new events.
-internal proof fn Setbacks.after_batch<Event: Owned + Copy, K: Key + Owned + Copy, Row: Owned + Copy>(
+// A batch that both versions take only makes blockers of its new events.
+internal proof fn BlockerIndex.after_batch<Event: Owned + Copy, K: Key + Owned + Copy, Row: Owned + Copy>(
   self,
   batch: Batch<Event>,
   numbers: [Number],
