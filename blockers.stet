@@ -3,9 +3,72 @@
 // it without permission.
 part of view
 
+// What a model knows of its rebuild's blockers. A call that changes either version tells `update`
+// what it did, and a rebuild that ends takes its Blockers with it.
+internal type Blockers {
+  // The lowest one. It's none while there's no rebuild, or while that's behind.
+  pub readonly first: Number? = none,
+  // Keeping this takes time and memory, and only pushes need it, so the first of those makes it.
+  index: BlockerIndex? = none,
+}
+
+// What a call did to the versions, which says how much of the last search still holds.
+internal type Change<Event: Owned> =
+  // The versions were offered this batch, when the live one was at this position.
+  | batch(read Batch<Event>, Position)
+  // A push in either version applied the events with these numbers.
+  | push([Number])
+  // The rebuild was allowed to drop events.
+  | permission
+  // Any event may have changed, as in a retry. This is right for every call, but takes a search.
+  | anything
+
+internal fn Blockers.new() -> Blockers { Blockers {} }
+
+// Brings this up to date after a change, and returns the first blocker.
+internal fn Blockers.update<Event: Owned + Copy, K: Key + Owned + Copy, Row: Owned + Copy>(
+  edit self,
+  change: Change<Event>,
+  rebuild: read View<Event, K, Row>?,
+  live: View<Event, K, Row>,
+) -> Number? {
+  claim result == @first
+  claim if (old self).are_right_but_for(change, rebuild, live) { @are_right(rebuild, live) }
+
+  next = rebuild else return @first
+  if next.position != live.position { return @first }
+
+  match change {
+    :batch(batch, after) => {
+      if edit @index is some(index) {
+        numbers = batch.events.map(each => each.number).filter(number => number > after)
+        index.add_parked(numbers, next, live)
+      }
+
+      // A batch only has later events, so it can't clear a blocker or add a lower one.
+      if @first is not none { return @first }
+    }
+    :push(applied) => if edit @index is some(index) {
+      index.add_parked(applied, next, live)
+    } else {
+      @index = BlockerIndex.find(next, live)
+    }
+    :permission => {}
+    :anything => @index = none
+  }
+
+  @first = if edit @index is some(index) {
+    index.first(next, live)
+  } else {
+    next.first_blocker(live)
+  }
+
+  @first
+}
+
 // All of a rebuild's blockers. It takes one search of the rebuild to make, and is then kept up to
 // date, so that a push needn't search again.
-internal type BlockerIndex {
+type BlockerIndex {
   // The numbers that are parked in the rebuild and visible in the live version. One that's then
   // pushed in the rebuild stays here until it's the lowest.
   parked: Heap<Number>,
@@ -16,7 +79,7 @@ internal type BlockerIndex {
 
 fn is_lower(a: Number, b: Number) -> Bool { a < b }
 
-internal fn BlockerIndex.find<Event: Owned + Copy, K: Key + Owned + Copy, Row: Owned + Copy>(
+fn BlockerIndex.find<Event: Owned + Copy, K: Key + Owned + Copy, Row: Owned + Copy>(
   next: View<Event, K, Row>,
   live: View<Event, K, Row>,
 ) -> BlockerIndex {
@@ -30,13 +93,16 @@ internal fn BlockerIndex.find<Event: Owned + Copy, K: Key + Owned + Copy, Row: O
 }
 
 // Adds those of these numbers that are parked in the rebuild and visible in the live version.
-internal fn BlockerIndex.add_parked<Event: Owned + Copy, K: Key + Owned + Copy, Row: Owned + Copy>(
+fn BlockerIndex.add_parked<Event: Owned + Copy, K: Key + Owned + Copy, Row: Owned + Copy>(
   edit self,
   numbers: [Number],
   next: View<Event, K, Row>,
   live: View<Event, K, Row>,
 ) {
-  claim if (old self).misses_only(numbers, next, live) { @is_up_to_date(next, live) }
+  claim every item in (old @parked).items() { @lists(item) }
+  claim every number in numbers {
+    if next.held.has(number) and live.shows(number) { @lists(number) }
+  }
 
   for at, number in numbers {
     invariant every item in (old @parked).items() { @lists(item) }
@@ -51,18 +117,13 @@ internal fn BlockerIndex.add_parked<Event: Owned + Copy, K: Key + Owned + Copy, 
 
 // Returns the first event that's visible in the live version and parked in the rebuild, that
 // arrived there and was skipped here, or that was dropped without permission.
-internal fn BlockerIndex.first<Event: Owned + Copy, K: Key + Owned + Copy, Row: Owned + Copy>(
+fn BlockerIndex.first<Event: Owned + Copy, K: Key + Owned + Copy, Row: Owned + Copy>(
   edit self,
   next: View<Event, K, Row>,
   live: View<Event, K, Row>,
 ) -> Number? {
   claim if next.position == live.position and (old self).is_up_to_date(next, live) {
-    @is_up_to_date(next, live)
-      and if result is some(number) {
-        next.first_lacks(live, number)
-      } else {
-        next.has_all_of(live) and next.drops_only_if_allowed()
-      }
+    @is_up_to_date(next, live) and next.is_first_blocked_by(result, live)
   }
 
   while @parked.peek() is some(lowest) and not next.parks_visible(live, lowest) {
@@ -76,13 +137,9 @@ internal fn BlockerIndex.first<Event: Owned + Copy, K: Key + Owned + Copy, Row: 
 }
 
 // Finds the first blocker, and keeps none.
-internal fn View.first_blocker(self, live: View<Event, K, Row>) -> Number? {
+fn View.first_blocker(self, live: View<Event, K, Row>) -> Number? {
   require @position == live.position
-  claim if result is some(number) {
-    @first_lacks(live, number)
-  } else {
-    @has_all_of(live) and @drops_only_if_allowed()
-  }
+  claim @is_first_blocked_by(result, live)
 
   var index = BlockerIndex.find(self, live)
   index.first(self, live)
@@ -98,29 +155,74 @@ fn View.parks_visible(self, live: View<Event, K, Row>, number: Number) -> Bool {
   @held.has(number) and live.visibility(number) == :visible
 }
 
-internal spec fn BlockerIndex.is_up_to_date<Event: Owned + Copy, K: Key + Owned + Copy, Row: Owned + Copy>(
+// Whether these are the blockers of this rebuild, if there is one and it has caught up.
+internal spec fn Blockers.are_right<Event: Owned + Copy, K: Key + Owned + Copy, Row: Owned + Copy>(
+  self,
+  rebuild: read View<Event, K, Row>?,
+  live: View<Event, K, Row>,
+) -> Bool {
+  if rebuild is some(next) and next.position == live.position {
+    next.is_first_blocked_by(@first, live)
+      and if @index is some(index) { index.is_up_to_date(next, live) }
+  } else {
+    @first is none and @index is none
+  }
+}
+
+// Whether all that `update` keeps after this change is still right.
+internal spec fn Blockers.are_right_but_for<Event: Owned + Copy, K: Key + Owned + Copy, Row: Owned + Copy>(
+  self,
+  change: Change<Event>,
+  rebuild: read View<Event, K, Row>?,
+  live: View<Event, K, Row>,
+) -> Bool {
+  if rebuild is some(next) and next.position == live.position {
+    (if change is :batch(_, _) and @first is some(first) { next.first_lacks(live, first) })
+      and if change is not :anything and @index is some(index) {
+        index.misses_only(change, next, live)
+      }
+  } else {
+    @first is none and @index is none
+  }
+}
+
+// Whether this rebuild's first blocker is `first`, or for none, whether it could take over.
+spec fn View.is_first_blocked_by(self, first: Number?, live: View<Event, K, Row>) -> Bool {
+  if first is some(number) {
+    @first_lacks(live, number)
+  } else {
+    @has_all_of(live) and @drops_only_if_allowed()
+  }
+}
+
+spec fn BlockerIndex.is_up_to_date<Event: Owned + Copy, K: Key + Owned + Copy, Row: Owned + Copy>(
   self,
   next: View<Event, K, Row>,
   live: View<Event, K, Row>,
 ) -> Bool {
-  opaque
-
   @has_first_skipped(next, live) and every number, _ in next.held {
     if live.shows(number) { @lists(number) }
   }
 }
 
-// Whether this is up to date, except perhaps for these numbers.
-internal spec fn BlockerIndex.misses_only<Event: Owned + Copy, K: Key + Owned + Copy, Row: Owned + Copy>(
+// Whether this is up to date, except perhaps for the events that this change touched.
+spec fn BlockerIndex.misses_only<Event: Owned + Copy, K: Key + Owned + Copy, Row: Owned + Copy>(
   self,
-  numbers: [Number],
+  change: Change<Event>,
   next: View<Event, K, Row>,
   live: View<Event, K, Row>,
 ) -> Bool {
-  opaque
-
   @has_first_skipped(next, live) and every number, _ in next.held {
-    if live.shows(number) { @lists(number) or numbers.has(number) }
+    if live.shows(number) { @lists(number) or change.touches(number) }
+  }
+}
+
+spec fn Change.touches(self, number: Number) -> Bool {
+  match self {
+    :batch(batch, after) => number > after and has_number(batch.events, number)
+    :push(applied) => applied.has(number)
+    :permission => false
+    :anything => true
   }
 }
 
@@ -145,36 +247,20 @@ spec fn BlockerIndex.has_first_skipped<Event: Owned + Copy, K: Key + Owned + Cop
     }
 }
 
-// A push only makes a blocker of an event that it applied.
-internal proof fn BlockerIndex.after_push<Event: Owned + Copy, K: Key + Owned + Copy, Row: Owned + Copy>(
-  self,
-  applied: [Number],
-  was_next: View<Event, K, Row>,
-  was_live: View<Event, K, Row>,
-  next: View<Event, K, Row>,
-  live: View<Event, K, Row>,
-) {
-  require @is_up_to_date(was_next, was_live)
-  require identical(next, was_next) or next.unparks_only(applied, was_next)
-  require identical(live, was_live) or live.unparks_only(applied, was_live)
-  claim @misses_only(applied, next, live)
-}
-
-// A batch that both versions take only makes blockers of its new events.
-internal proof fn BlockerIndex.after_batch<Event: Owned + Copy, K: Key + Owned + Copy, Row: Owned + Copy>(
+// A batch leaves the first blocker where it was, and only makes blockers of its new events. Without
+// this lemma, the proof of `Model.apply` takes a long search.
+internal proof fn Blockers.outlast_batch<Event: Owned + Copy, K: Key + Owned + Copy, Row: Owned + Copy>(
   self,
   batch: Batch<Event>,
-  numbers: [Number],
-  was_next: View<Event, K, Row>,
+  was_rebuild: read View<Event, K, Row>?,
   was_live: View<Event, K, Row>,
-  next: View<Event, K, Row>,
+  rebuild: read View<Event, K, Row>?,
   live: View<Event, K, Row>,
 ) {
-  require @is_up_to_date(was_next, was_live) and was_next.position == was_live.position
-  require next.has_advanced(batch, was_next) and live.has_advanced(batch, was_live)
-  require every each in batch.events {
-    each.number <= was_live.position or numbers.has(each.number)
+  require @are_right(was_rebuild, was_live) and live.has_advanced(batch, was_live)
+  require if was_rebuild is some(was) and was.position == was_live.position {
+    rebuild is some(next) and next.has_advanced(batch, was)
   }
 
-  claim @misses_only(numbers, next, live)
+  claim @are_right_but_for(:batch(batch, was_live.position), rebuild, live)
 }

@@ -6,7 +6,7 @@ import bytes { Anywhere, Bytes }
 import ./batch { Batch, Number, Position }
 import ./envelope { Damaged, seal, unseal }
 import ./rows { Fold }
-import ./view { KeyOf, PackedView, Parked, SavedView, BlockerIndex, Version, View, Visibility }
+import ./view { Blockers, KeyOf, PackedView, Parked, SavedView, Version, View, Visibility }
 
 pub type Model<Event: Owned + Copy, K: Key + Owned + Copy, Row: Owned + Copy> {
   // The version that readers see.
@@ -17,8 +17,8 @@ pub type Model<Event: Owned + Copy, K: Key + Owned + Copy, Row: Owned + Copy> {
   // rebuild's `visibility` of it says why: it's parked, it was skipped, or if it's visible, it was
   // dropped.
   pub readonly blocker: Number? = none,
-  // All of a rebuild's blockers. Only pushes need it, so it's kept from the first one on.
-  blocker_index: BlockerIndex? = none,
+  // All that's known of what blocks the rebuild. `blocker` is just the callers' copy of the first.
+  blockers: Blockers = Blockers.new(),
   newest_version: Version = 1,
 }
   // A write that's visible stays visible, and one that's parked is never lost. That covers a
@@ -28,12 +28,10 @@ pub type Model<Event: Owned + Copy, K: Key + Owned + Copy, Row: Owned + Copy> {
   // Readers never get a version that dropped an event, unless the caller allowed it to.
   claim @live.drops_only_if_allowed()
   claim if @next is some(next) { next.position <= @live.position }
+  claim @blocker == @blockers.first and @blockers.are_right(@next, @live)
   // A blocker is the first event that a rebuild which has caught up really lacks.
   claim if @blocker is some(number) {
     @next is some(next) and next.position == @live.position and next.first_lacks(@live, number)
-  }
-  claim if @blocker_index is some(index) {
-    @next is some(next) and next.position == @live.position and index.is_up_to_date(next, @live)
   }
   // A version's number is never used again.
   claim @live.version <= @newest_version
@@ -151,17 +149,11 @@ pub fn Model.apply(edit self, batch: Batch<Event>) -> Report<K> fails Behind {
 
   after = @live.position
   var parked = @live.advance(batch, none)
-  if edit @next is some(next) and next.can_take(batch) {
-    parked.append(next.advance(batch, @live))
-    if edit @blocker_index is some(index) {
-      numbers = batch.events.map(each => each.number).filter(number => number > after)
-      proof index.after_batch(batch, numbers, old @next else next, old @live, next, @live)
-      index.add_parked(numbers, next, @live)
-    }
-  }
+  if edit @next is some(next) and next.can_take(batch) { parked.append(next.advance(batch, @live)) }
 
-  // No batch can clear a blocker, so there's no need to look again while there is one.
-  Report { parked, took_over: @blocker is none and @take_over_if_ready() }
+  proof @blockers.outlast_batch(batch, old @next, old @live, @next, @live)
+  @blocker = @blockers.update(:batch(batch, after), @next, @live)
+  Report { parked, took_over: @take_over_if_ready() }
 }
 
 // Gives one version a mended fold from now on, and tries its parked events again. Events that were
@@ -190,10 +182,7 @@ pub fn Model.retry(edit self, version: Version, take fold: Fold<Event, Row>) -> 
   }
 
   parked = @view_of(version).retry(fold)
-
-  // The retry may have applied any of the parked events, so the search starts again.
-  @blocker = none
-  @blocker_index = none
+  @blocker = @blockers.update(:anything, @next, @live)
   Report { parked, took_over: @take_over_if_ready() }
 }
 
@@ -253,20 +242,12 @@ pub fn Model.push(
   outcome = @view_of(version).push(number, fold)
     else return Pushed { went_through: false, report: Report { parked: [], took_over: false } }
 
+  @blocker = @blockers.update(:push(outcome.applied), @next, @live)
   parked: List<Parked<K>> = if outcome.left_parked is some(key) { [key] } else { [] }
-  went_through = outcome.went_through()
-  if @next is some(next) and next.position == @live.position {
-    if edit @blocker_index is some(index) {
-      proof index.after_push(outcome.applied, old @next else next, old @live, next, @live)
-      index.add_parked(outcome.applied, next, @live)
-    } else {
-      @blocker_index = BlockerIndex.find(next, @live)
-    }
+  Pushed {
+    went_through: outcome.went_through(),
+    report: Report { parked, took_over: @take_over_if_ready() },
   }
-
-  // The push may have applied the blocker.
-  @blocker = none
-  Pushed { went_through, report: Report { parked, took_over: @take_over_if_ready() } }
 }
 
 // Starts a new version from the beginning of the log, in place of any rebuild that's under way.
@@ -282,10 +263,9 @@ pub fn Model.rebuild(
     and next.is_blank()
     and not next.is_allowed_to_drop()
 
+  @cancel_rebuild()
   @newest_version = @newest_version.checked_add(1) else panic("no model is rebuilt 2^63 times")
   @next = View.new(@newest_version, label, key_of, fold)
-  @blocker = none
-  @blocker_index = none
   @newest_version
 }
 
@@ -312,18 +292,14 @@ pub fn Model.allow_dropping(edit self, version: Version) -> Report<K> fails NoSu
 
   if version == @live.version { return Report { parked: [], took_over: false } }
   @view_of(version).allow_dropping()
-
-  // The blocker may have been a dropped one.
-  @blocker = none
+  @blocker = @blockers.update(:permission, @next, @live)
   Report { parked: [], took_over: @take_over_if_ready() }
 }
 
 pub fn Model.cancel_rebuild(edit self) {
   claim identical(@live, old @live) and @next is none
 
-  @next = none
-  @blocker = none
-  @blocker_index = none
+  _ = @end_rebuild()
 }
 
 // Returns the version with this number, which is either live or being rebuilt.
@@ -333,21 +309,26 @@ fn Model.view_of(self, version: Version) -> edit View<Event, K, Row> fails NoSuc
   @live
 }
 
+// A call that changes a version updates the blockers, and then ends with this. The two can't be one
+// method, since a model has to keep its claims whenever a method is called on it.
 fn Model.take_over_if_ready(edit self) -> Bool {
-  next = @next else return false
-  if next.position != @live.position { return false }
-
-  @blocker = if edit @blocker_index is some(index) {
-    index.first(next, @live)
+  claim @is_settled()
+  claim if result {
+    identical(some(@live), old @next) and @next is none
   } else {
-    next.first_blocker(@live)
+    identical(self, old self)
   }
 
-  if @blocker is not none { return false }
-
-  @blocker_index = none
-  @live = @next.take() else panic("the rebuild was just seen")
+  if @blocker is not none or @next?.position != @live.position { return false }
+  @live = @end_rebuild() else panic("the rebuild was just seen")
   true
+}
+
+// Removes the rebuild and returns it, and forgets what blocked it.
+fn Model.end_rebuild(edit self) -> View<Event, K, Row>? {
+  @blocker = none
+  @blockers = Blockers.new()
+  @next.take()
 }
 
 // A rebuild that hasn't taken over is either behind or blocked.

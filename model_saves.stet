@@ -164,8 +164,9 @@ fn Model.from_saved(
   live = restore_view(saved.live, offers)
   rebuild = saved.next else return Model { live, newest_version }
   next = restore_view(rebuild, offers)
-  blocker = if next.position == live.position { next.first_blocker(live) } else { none }
-  Model { live, next, blocker, newest_version }
+  var blockers = Blockers.new()
+  blocker = blockers.update(:anything, next, live)
+  Model { live, next, blocker, blockers, newest_version }
 }
 
 fn restore_view<Event: Owned + Copy, K: Key + Owned + Copy, Row: Owned + Copy>(

@@ -92,7 +92,9 @@ internal spec fn View.has_advanced(
 ) -> Bool {
   @position == max(earlier.position, batch.end())
     and (every number in 1..=earlier.position {
-      @shows(number) == earlier.shows(number) and @taken.has(number) == earlier.taken.has(number)
+      @shows(number) == earlier.shows(number)
+        and @taken.has(number) == earlier.taken.has(number)
+        and @wrongly_drops(number) == earlier.wrongly_drops(number)
     })
     and (every each in batch.events { each.number <= earlier.position or @taken.has(each.number) })
     and every number: Int {
