@@ -360,8 +360,15 @@ internal fn View.push(edit self, number: Number, take fold: Fold<Event, Row>) ->
 
   // A write can't pass an earlier one of its key.
   is_oldest = @backlogs.get(key)?.events[0].number == number
-  went_through = is_oldest and @unpark_oldest(key, one_off: fold) is not none
-  applied: List<Number> = if went_through { @follow_push(key, number) } else { [] }
+  var applied = List<Number>()
+  if is_oldest and @unpark_oldest(key, one_off: fold) is not none {
+    // These steps say that only the first new event is the pushed one, which saves a long search.
+    spec pushed_at = (old @folded.history).size
+    prove @folded.history.size == pushed_at + 1 and @folded.history[pushed_at].number == number
+    applied = @follow_push(key, number)
+    prove every past in @folded.history[pushed_at + 1..] { past.number != number }
+  }
+
   PushOutcome { applied, left_parked: @backlogs.get(key)?.to_parked(@version, key) }
 }
 
