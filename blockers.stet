@@ -25,8 +25,9 @@ internal type Change<Event: Owned> =
 
 internal fn Blockers.new() -> Blockers { Blockers {} }
 
-// Brings this up to date after a change, and returns the first blocker.
-internal fn Blockers.update<Event: Owned + Copy, K: Key + Owned + Copy, Row: Owned + Copy>(
+// Brings this up to date after a change, and returns the first blocker. It's inline so that each
+// caller only pays for its own kind of change.
+internal inline fn Blockers.update<Event: Owned + Copy, K: Key + Owned + Copy, Row: Owned + Copy>(
   edit self,
   change: Change<Event>,
   rebuild: read View<Event, K, Row>?,

@@ -311,7 +311,7 @@ fn Model.view_of(self, version: Version) -> edit View<Event, K, Row> fails NoSuc
 
 // A call that changes a version updates the blockers, and then ends with this. The two can't be one
 // method, since a model has to keep its claims whenever a method is called on it.
-fn Model.take_over_if_ready(edit self) -> Bool {
+inline fn Model.take_over_if_ready(edit self) -> Bool {
   claim @is_settled()
   claim if result {
     identical(some(@live), old @next) and @next is none
