@@ -1,5 +1,5 @@
 #!/bin/sh
-# Safe changes that `stet accept` refuses if they're made at once. Each is made by README.md's
+# Safe changes that `stet accept` refuses if they're made at once. Each is made by docs/SAVING.md's
 # steps, which declare nothing lost, and the first release's saves are then restored.
 . test/releases/common.sh
 

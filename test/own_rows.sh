@@ -1,5 +1,5 @@
 #!/bin/sh
-# Two models have text keys and two-place rows. If each has a row type of its own, as README.md
+# Two models have text keys and two-place rows. If each has a row type of its own, as docs/SAVING.md
 # advises, a release that gives one of them four places is refused.
 . test/releases/common.sh
 

@@ -1,6 +1,6 @@
 #!/bin/sh
 # A program that was released when the package wrote rows and parked keys as one type takes today's,
-# by README.md's steps. releases/earlier/ has the saved/ folder and the saves that it made then.
+# by docs/SAVING.md's steps. releases/earlier/ has the saved/ folder and the saves that it made.
 . test/releases/common.sh
 
 # Takes the first model's places, its key's declaration, and how that's made from `payment`.
