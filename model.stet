@@ -324,8 +324,9 @@ inline fn Model.take_over_if_ready(edit self) -> Bool {
   true
 }
 
-// Removes the rebuild and returns it, and forgets what blocked it.
-fn Model.end_rebuild(edit self) -> View<Event, K, Row>? {
+// Removes the rebuild and returns it, and forgets what blocked it. It's inline so that a user's
+// build can see that the takeover doesn't panic.
+inline fn Model.end_rebuild(edit self) -> View<Event, K, Row>? {
   @blocker = none
   @blockers = Blockers.new()
   @next.take()

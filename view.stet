@@ -329,7 +329,12 @@ fn View.retry_key(edit self, key: K) {
 
   claim @changes_only(key, old self) and @position == old @position
 
-  while @unpark_oldest(key, one_off: none) is not none { decreases @held.size }
+  // Each pass unparks one event. With a bound, users aren't told of a loop that may not end.
+  for unparked in 0..@held.size {
+    invariant @held.size <= old @held.size - unparked
+
+    if @unpark_oldest(key, one_off: none) is none { break }
+  }
 }
 
 // Tries a parked write with this fold, and then the rest of its key's events with the view's own.
