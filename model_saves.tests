@@ -1,3 +1,4 @@
+// Restores saves that are built by hand, including ones that no model could have made.
 import ./batch { Numbered }
 import ./gaps { Gap }
 import ./view { Backlog }
