@@ -205,7 +205,7 @@ stet prove --thorough           # Proves the claims.
 stet test --thorough --scripts  # Runs all the tests, and the scripts in test/.
 ```
 
-While you work, plain `stet test` runs the quick tests in a few seconds.
+While you work, plain `stet test` runs the quick tests in well under a minute.
 
 ## What's proved, in detail
 
